@@ -1,0 +1,170 @@
+// Reads a program's text into one flat list of nodes, in the order that they begin. Nothing here or
+// in the later passes is recursive, so brackets can nest to any depth.
+
+// A byte makes at most two nodes, so this keeps every offset and node index within a u32.
+pub const max_text_bytes = (1 << 31) - 1
+
+// 'x is read as (quote x): a list whose first item is the quote mark.
+pub type Token = program | list | name | literal | quote_mark
+
+// A node's text is start..end. The nodes inside it follow it directly, up to the index `after`.
+pub data Node { token: Token, start: u32, end: u32, after: u32 }
+
+pub const root = 0
+
+pub type Syntax { pub readonly text: [u8], pub readonly nodes: List<Node> }
+
+pub table Mistake  | message: Str {
+  not_utf8         | "the text isn't UTF-8"
+  no_code          | "there's no code in the file"
+  unclosed_bracket | "this bracket is never closed"
+  unopened_bracket | "this bracket closes nothing"
+  wrong_bracket    | "this bracket doesn't match the one that it closes"
+  unclosed_string  | "this string is never closed"
+  nothing_quoted   | "nothing follows this quote mark"
+  not_in_language  | "this isn't part of the language"
+}
+
+pub data SyntaxError { mistake: Mistake, offset: Size }
+
+const blanks = ascii_set(" \t\r\n\x0c")
+const line_ends = ascii_set("\r\n")
+const word_ends = ascii_set_where(c => c <= ' ' or c == 0x7f or "()[]\{}\";'`,|".has(c))
+
+// `open` has the index of each list that has begun and not ended, with the innermost last.
+type Reader { text: [u8], nodes: List<Node>, open: List<u32> = [] }
+
+pub fn parse(text: [u8]) -> Syntax {
+  require text.size <= max_text_bytes
+
+  if text.find_invalid_utf8() is some(offset) { fail SyntaxError { mistake: :not_utf8, offset } }
+
+  var reader = Reader { text, nodes: [Node { token: :program, start: 0, end: 0, after: 1 }] }
+  var at = skip_blanks_and_comments(text, 0)
+  if at == text.size { fail SyntaxError { mistake: :no_code, offset: 0 } }
+
+  start = at
+  var end = at
+  while at < text.size {
+    end = reader.read_token(at)
+    at = skip_blanks_and_comments(text, end)
+  }
+
+  if reader.open.last() is some(list) {
+    mistake: Mistake = if reader.opener(list) == '\'' { :nothing_quoted } else { :unclosed_bracket }
+    fail SyntaxError { mistake, offset: reader.nodes[list].start }
+  }
+
+  var nodes = take reader.nodes
+  nodes[root] = Node { token: :program, start: u32(start), end: u32(end), after: u32(nodes.size) }
+  Syntax { text, nodes }
+}
+
+pub fn Syntax.spelling(self, index: Int) -> [u8] {
+  node = @nodes[index]
+  if node.token is :quote_mark { "quote".bytes } else { @text[node.start..node.end] }
+}
+
+// Returns the index that follows this node and all that's inside it.
+pub fn Syntax.after(self, index: Int) -> Int { @nodes[index].after }
+
+pub inline fn Syntax.each_item<E>(self, list: Int, visit: fn(Int) fails E) {
+  var item = list + 1
+  while item < @after(list) {
+    visit(item)
+    item = @after(item)
+  }
+}
+
+// Reads the token at `start`, and returns where it ends.
+fn Reader.read_token(edit self, start: Size) -> Size {
+  var end = start + 1
+  match @text[start] {
+    '(' | '[' => {
+      @open_list(start)
+      return end
+    }
+    '\'' => {
+      @open_list(start)
+      @add(:quote_mark, start, end)
+      return end
+    }
+    ')' => @close_bracket('(', start)
+    ']' => @close_bracket('[', start)
+    '"' => {
+      end = end_of_string(@text, start)
+      @add(:literal, start, end)
+    }
+    else => {
+      end = start + @text[start..].find_in_or_end(word_ends)
+      token = classify(@text[start..end])
+        else fail SyntaxError { mistake: :not_in_language, offset: start }
+      @add(token, start, end)
+    }
+  }
+
+  // An item has just ended, and so has each quotation that was waiting for it.
+  while @open.last() is some(list) and @opener(list) == '\'' { @close_list(end) }
+  end
+}
+
+fn Reader.add(edit self, token: Token, start: Size, end: Size) {
+  @nodes.push(Node { token, start: u32(start), end: u32(end), after: u32(@nodes.size + 1) })
+}
+
+fn Reader.opener(self, list: u32) -> u8 { @text[@nodes[list].start] }
+
+fn Reader.open_list(edit self, start: Size) {
+  @open.push(u32(@nodes.size))
+  @add(:list, start, start)
+}
+
+fn Reader.close_list(edit self, end: Size) {
+  list = @open.pop() else panic("the caller has looked at the list that it closes")
+  @nodes[list].end = u32(end)
+  @nodes[list].after = u32(@nodes.size)
+}
+
+fn Reader.close_bracket(edit self, opener: u8, offset: Size) {
+  list = @open.last() else fail SyntaxError { mistake: :unopened_bracket, offset }
+  if @opener(list) == '\'' {
+    fail SyntaxError { mistake: :nothing_quoted, offset: @nodes[list].start }
+  }
+
+  if @opener(list) != opener { fail SyntaxError { mistake: :wrong_bracket, offset } }
+  @close_list(offset + 1)
+}
+
+fn skip_blanks_and_comments(text: [u8], from: Size) -> Size {
+  var at = text.skip(from, blanks)
+  while text.get(at) == ';' {
+    at = text.skip(at + text[at..].find_in_or_end(line_ends), blanks)
+  }
+
+  at
+}
+
+fn end_of_string(text: [u8], start: Size) -> Size {
+  var at = start + 1
+  while at < text.size {
+    if text[at] == '"' { return at + 1 }
+    at += if text[at] == '\\' { 2 } else { 1 }
+  }
+
+  fail SyntaxError { mistake: :unclosed_string, offset: start }
+}
+
+// Returns none for the rest of Scheme's notation. Read as a name, the dot in (lambda (a . b) …)
+// would be a parameter, and two different programs would be merged.
+fn classify(word: [u8]) -> Token? {
+  match try word.first() {
+    '#' => if word == "#t".bytes or word == "#f".bytes { :literal } else { none }
+    '.' if word.size == 1 => none
+    '+' | '-' => if is_number(word[1..]) { :literal } else { :name }
+    else => if is_number(word) { :literal } else { :name }
+  }
+}
+
+fn is_number(word: [u8]) -> Bool {
+  word.all(byte => byte is '0'..='9' | '.' | '/') and word.any(byte => byte.is_digit())
+}
