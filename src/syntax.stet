@@ -23,6 +23,11 @@ pub table Mistake  | message: Str {
   unclosed_string  | "this string is never closed"
   nothing_quoted   | "nothing follows this quote mark"
   not_in_language  | "this isn't part of the language"
+  bad_lambda       | "expected (lambda (NAME ...) BODY ...)"
+  bad_let          | "expected a list of bindings, each as (NAME VALUE), and then a body"
+  bad_define       | "expected (define NAME VALUE) or (define (NAME NAME ...) BODY ...)"
+  misplaced_define | "a define has to be at the top level, or directly in a body"
+  bound_twice      | "this name is bound twice in one place"
 }
 
 pub data SyntaxError { mistake: Mistake, offset: Size }
@@ -60,6 +65,12 @@ pub fn parse(text: [u8]) -> Syntax {
   Syntax { text, nodes }
 }
 
+pub fn Syntax.error(self, mistake: Mistake, index: Int) -> SyntaxError {
+  SyntaxError { mistake, offset: @nodes[index].start }
+}
+
+pub fn Syntax.token(self, index: Int) -> Token { @nodes[index].token }
+
 pub fn Syntax.spelling(self, index: Int) -> [u8] {
   node = @nodes[index]
   if node.token is :quote_mark { "quote".bytes } else { @text[node.start..node.end] }
@@ -67,6 +78,17 @@ pub fn Syntax.spelling(self, index: Int) -> [u8] {
 
 // Returns the index that follows this node and all that's inside it.
 pub fn Syntax.after(self, index: Int) -> Int { @nodes[index].after }
+
+// Returns the index of a list's nth item, counting from 0. An atom has no items.
+pub fn Syntax.item(self, list: Int, nth: Size) -> Int? {
+  var item = list + 1
+  for _ in 0..nth {
+    if item == @after(list) { return none }
+    item = @after(item)
+  }
+
+  if item == @after(list) { none } else { item }
+}
 
 pub inline fn Syntax.each_item<E>(self, list: Int, visit: fn(Int) fails E) {
   var item = list + 1

@@ -1,0 +1,213 @@
+// Finds where each local variable is bound. After this pass a local is known only by the index of
+// its binder, and nothing reads its name again.
+import ./syntax { Mistake, Syntax }
+
+pub type Role =
+  | as_written  // a global name, a literal or an ordinary list
+  | quoted
+  | clause
+  | definition             // a define, in a place where one is allowed
+  | binder(form: u32)      // a local's name, which is in scope until the end of `form`
+  | variable(binder: u32)  // a use of a local
+
+// What a recursive walk would keep on the call stack. Every number is a node's index.
+type Step =
+  | scan(from: Int, to: Int)
+  | bind(name: Int, form: Int, group_start: Int)  // The names in one group have to differ.
+  | enter_body(first: Int, form: Int)
+  | leave(form: Int)
+
+// A local that's in scope, and the one of the same name that it hides.
+type Binding { binder: Int, hidden: Int? }
+
+type Resolver {
+  tree: read Syntax,
+  roles: List<Role>,
+  binder_by_name: Map<List<u8>, Int> = Map(),
+  bindings: List<Binding> = [],
+  steps: List<Step> = [],
+}
+
+// Returns each node's role.
+pub fn resolve(tree: Syntax) -> List<Role> {
+  var resolver = Resolver { tree, roles: List.filled(tree.nodes.size, Role.as_written) }
+  resolver.steps.push(:enter_body(syntax.root + 1, syntax.root))
+  while resolver.steps.pop() is some(step) {
+    waiting = resolver.steps.size
+    match step {
+      :scan(from, to) => resolver.scan(from, to)
+      :bind(name, form, group_start) => resolver.bind(name, form, group_start)
+      :enter_body(first, form) => resolver.enter_body(first, form)
+      :leave(form) => resolver.leave(form)
+    }
+
+    // A step pushes further steps in the order that they should run.
+    resolver.steps[waiting..].reverse()
+  }
+
+  take resolver.roles
+}
+
+type Keyword = quote | cond | lambda | define | let | let_star | letrec
+
+table keyword_named(name: [u8]) -> Keyword? {
+  "quote"  => :quote
+  "cond"   => :cond
+  "lambda" => :lambda
+  "define" => :define
+  "let"    => :let
+  "let*"   => :let_star
+  "letrec" => :letrec
+  else     => none
+}
+
+// A local hides a keyword as it does any global, or else renaming a variable to `cond` would change
+// the tree. Nothing hides a quote mark.
+fn Resolver.keyword_of(self, form: Int) -> Keyword? {
+  head = try @tree.item(form, 0)
+  if @tree.token(head) is :quote_mark { return :quote }
+  name = @tree.spelling(head)
+  keyword = try keyword_named(name)
+  if @binder_by_name.has(name) { none } else { keyword }
+}
+
+// Resolves a run of expressions. Calls bind nothing, so it goes straight through their nodes, and
+// stops only at a form that does.
+fn Resolver.scan(edit self, from: Int, to: Int) {
+  for index in from..to {
+    if @tree.token(index) is :name and @binder_by_name.get(@tree.spelling(index)) is some(binder) {
+      @roles[index] = :variable(u32(binder))
+    }
+
+    keyword = if @roles[index] is :definition { some(Keyword.define) } else { @keyword_of(index) }
+    match keyword else continue {
+      :quote => @roles[index + 2..@tree.after(index)].fill(:quoted)
+      :cond => @plan_cond(index)
+      :lambda => @plan_lambda(index)
+      :define => @plan_define(index)
+      :let => @plan_let(index, :after_all_values)
+      :let_star => @plan_let(index, :after_its_value)
+      :letrec => @plan_let(index, :before_all_values)
+    }
+
+    @steps.push(:scan(@tree.after(index), to))
+    return
+  }
+}
+
+fn Resolver.plan_cond(edit self, form: Int) {
+  tree = @tree
+  tree.each_item(form, item => {
+    is_clause = tree.token(item) is :list and tree.text[tree.nodes[item].start] != '\''
+    if is_clause { @roles[item] = :clause }
+    @steps.push(:scan(if is_clause { item + 1 } else { item }, tree.after(item)))
+  })
+}
+
+fn Resolver.plan_lambda(edit self, form: Int) {
+  parameters = @tree.item(form, 1) else fail @tree.error(:bad_lambda, form)
+  if @tree.token(parameters) is not :list { fail @tree.error(:bad_lambda, parameters) }
+  @plan_function(form, parameters + 1, :bad_lambda)
+}
+
+// The body that a definition is in has already checked its name, and bound it.
+fn Resolver.plan_define(edit self, form: Int) {
+  if @roles[form] is not :definition { fail @tree.error(:misplaced_define, form) }
+  name = defined_name(@tree, form)
+  if @tree.item(form, 1) != name { return @plan_function(form, name + 1, :bad_define) }
+
+  value = @tree.item(form, 2) else fail @tree.error(:bad_define, form)
+  if @tree.item(form, 3) is some(extra) { fail @tree.error(:bad_define, extra) }
+  @steps.push(:scan(value, @tree.after(form)))
+}
+
+fn defined_name(tree: Syntax, form: Int) -> Int {
+  target = tree.item(form, 1) else fail tree.error(:bad_define, form)
+  name = tree.item(target, 0) else target
+  if tree.token(name) is not :name { fail tree.error(:bad_define, name) }
+  name
+}
+
+fn Resolver.plan_function(edit self, form: Int, first_parameter: Int, mistake: Mistake) {
+  body = @tree.item(form, 2) else fail @tree.error(mistake, form)
+  for parameter in first_parameter..body {
+    if @tree.token(parameter) is not :name { fail @tree.error(mistake, parameter) }
+    @steps.push(:bind(parameter, form, first_parameter))
+  }
+
+  @steps.push(:enter_body(body, form))
+}
+
+// When a name comes into scope, which is all that tells let, let* and letrec apart.
+type Timing = after_all_values | after_its_value | before_all_values
+
+fn Resolver.plan_let(edit self, form: Int, timing: Timing) {
+  tree = @tree
+  second = tree.item(form, 1) else fail tree.error(:bad_let, form)
+  is_named = timing is :after_all_values and tree.token(second) is :name
+  body = tree.item(form, if is_named { 3 } else { 2 }) else fail tree.error(:bad_let, form)
+  pairs = if is_named { second + 1 } else { second }
+  check_pairs(tree, pairs)
+
+  if timing is :before_all_values { @plan_names(pairs, form) }
+  tree.each_item(pairs, pair => {
+    @steps.push(:scan(pair + 2, tree.after(pair)))
+    if timing is :after_its_value { @steps.push(:bind(pair + 1, form, pair)) }
+  })
+
+  if is_named { @steps.push(:bind(second, form, second)) }
+  if timing is :after_all_values { @plan_names(pairs, form) }
+  @steps.push(:enter_body(body, form))
+}
+
+fn Resolver.plan_names(edit self, pairs: Int, form: Int) {
+  @tree.each_item(pairs, pair => @steps.push(:bind(pair + 1, form, pairs)))
+}
+
+// After this, each pair has its name at pair + 1 and its value at pair + 2.
+fn check_pairs(tree: Syntax, pairs: Int) {
+  if tree.token(pairs) is not :list { fail tree.error(:bad_let, pairs) }
+  tree.each_item(pairs, pair => {
+    has_two_items = tree.item(pair, 1) is not none and tree.item(pair, 2) is none
+    if not has_two_items or tree.token(pair + 1) is not :name { fail tree.error(:bad_let, pair) }
+  })
+}
+
+// A body's definitions are in scope all through it, so that they can call each other. Those at the
+// top level are global, and aren't bound.
+fn Resolver.enter_body(edit self, first: Int, form: Int) {
+  tree = @tree
+  tree.each_item(form, item => {
+    if item >= first and @keyword_of(item) == :define {
+      @roles[item] = :definition
+      name = defined_name(tree, item)
+      if form != syntax.root { @bind(name, form, first) }
+    }
+  })
+
+  @steps.push(:scan(first, tree.after(form)))
+  @steps.push(:leave(form))
+}
+
+fn Resolver.bind(edit self, name: Int, form: Int, group_start: Int) {
+  @roles[name] = :binder(u32(form))
+  hidden: Int? = @binder_by_name.get(@tree.spelling(name))
+  if hidden is some(other) and other >= group_start and @roles[other] == @roles[name] {
+    fail @tree.error(:bound_twice, name)
+  }
+
+  @binder_by_name[@tree.spelling(name)] = name
+  @bindings.push(Binding { binder: name, hidden })
+}
+
+fn Resolver.leave(edit self, form: Int) {
+  while @bindings.last() is some(binding) and @roles[binding.binder] == :binder(u32(form)) {
+    name = @tree.spelling(binding.binder)
+    match binding.hidden {
+      some(hidden) => @binder_by_name[name] = hidden
+      none => _ = @binder_by_name.swap_remove(name)
+    }
+
+    _ = @bindings.pop()
+  }
+}

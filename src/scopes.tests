@@ -1,0 +1,80 @@
+// Rewrites a program with each local as #N, where its binder is the Nth in the text.
+fn numbered(text: Str) -> Text {
+  tree = syntax.parse(text)
+  roles = resolve(tree)
+  var rewritten = "", copied = 0
+  for index, node in tree.nodes {
+    binder: Int = match roles[index] {
+      :binder(_) => index
+      :variable(bound_at) => bound_at
+      else => continue
+    }
+
+    rewritten.add(
+      "{text[copied..node.start]}#{roles[..binder + 1].count(role => role is :binder(_))}"
+    )
+    copied = node.end
+  }
+
+  rewritten + text[copied..]
+}
+
+test "the nearest binder wins, and only until its form ends" {
+  expect numbered("(lambda (x y) (lambda (x) x y) x) x")
+    == "(lambda (#1 #2) (lambda (#3) #3 #2) #1) x"
+}
+
+test "each kind of let brings its names into scope at its own time" {
+  expect numbered("(let ((a b) (b a)) a b)") == "(let ((#1 b) (#2 a)) #1 #2)"
+  expect numbered("(let* ((a b) (b a) (a a)) a b)") == "(let* ((#1 b) (#2 #1) (#3 #1)) #3 #2)"
+  expect numbered("(letrec ((a b) (b a)) a b)") == "(letrec ((#1 #2) (#2 #1)) #1 #2)"
+  expect numbered("(let go ((a go)) (go a))") == "(let #1 ((#2 go)) (#1 #2))"
+  expect numbered("(let go ((go 1)) go)") == "(let #1 ((#2 1)) #2)"
+}
+
+test "a definition is global at the top level, and local to the whole of a body" {
+  expect numbered("(define n 1) (define (f x) (f n x))") == "(define n 1) (define (f #1) (f n #1))"
+  expect numbered("(define (f h) (define (g x) (h x)) (define h g) x)")
+    == "(define (f #1) (define (#2 #3) (#4 #3)) (define #4 #2) x)"
+}
+
+test "a quoted name isn't a variable" {
+  expect numbered("(lambda (x) 'x (quote (x)) '(lambda (y) y) x)")
+    == "(lambda (#1) 'x (quote (x)) '(lambda (y) y) #1)"
+}
+
+test "a local hides a keyword, but not a quote mark" {
+  expect numbered("(lambda (let x) (let x))") == "(lambda (#1 #2) (#1 #2))"
+  expect numbered("(lambda (define x) (define x 1))") == "(lambda (#1 #2) (#1 #2 1))"
+  expect numbered("(lambda (quote x) (quote x) 'x)") == "(lambda (#1 #2) (#1 #2) 'x)"
+}
+
+test "a malformed binding form is refused" {
+  for text in ["(lambda)", "(lambda (x))", "(lambda x x)", "(lambda (1) 1)", "(lambda 'x x)"] {
+    expect numbered(text) fails syntax.SyntaxError { mistake: :bad_lambda, .. }
+  }
+
+  for text in [
+    "(let)", "(let ())", "(let go ())", "(let (a 1) a)", "(let ((a)) a)", "(let ('a) 1)",
+    "(let ((a 1 2)) a)", "(let* go () 1)", "(let go on 1)",
+  ] {
+    expect numbered(text) fails syntax.SyntaxError { mistake: :bad_let, .. }
+  }
+
+  for text in [
+    "(define)", "(define x)", "(define x 1 2)", "(define () 1)", "(define (f))",
+    "(define ((f x)) 1)", "(define (f 1) 1)", "(define 'f 1)",
+  ] {
+    expect numbered(text) fails syntax.SyntaxError { mistake: :bad_define, .. }
+  }
+
+  expect numbered("(if a (define b 1))") fails syntax.SyntaxError {
+    mistake: :misplaced_define,
+    offset: 6,
+  }
+}
+
+test "a name can't be bound twice in one place" {
+  text = each("(lambda (a a) a)", "(let ((a 1) (a 2)) a)", "(let () (define a 1) (define a 2) a)")
+  expect numbered(text) fails syntax.SyntaxError { mistake: :bound_twice, .. }
+}
