@@ -1,0 +1,129 @@
+// Interns every fragment of a program, from the leaves up.
+//
+// A local variable's leaf has no name and no number. Instead, each list numbers the variables that
+// its items use, in the order that they're bound, and its key says which of them each item uses. In
+// (lambda (a b c) (- c a)), the subtraction numbers a as 0 and c as 1. Unlike a de Bruijn index,
+// that doesn't depend on what else is in scope, so a fragment has one shape wherever it is.
+import leb128
+import ./scopes { Role }
+import ./shape_table { Kind, Shape, ShapeTable }
+import ./syntax { Syntax, Token }
+
+// One occurrence of a shape, whose text is start..end.
+pub data Fragment { shape: Shape, start: u32, end: u32 }
+
+// Returns the fragments in the order that they begin, so the first is the whole program.
+pub fn intern_program(edit shapes: ShapeTable, text: [u8]) -> List<Fragment> {
+  require text.size <= syntax.max_text_bytes
+
+  tree = syntax.parse(text)
+  roles = scopes.resolve(tree)
+  var builder = Builder {}, fragments = List<Fragment>()
+  fragments.reserve(tree.nodes.size)
+  for index, node in reverse tree.nodes {
+    kind = kind_of(node.token, roles[index])
+    shape = if node.token is :list | :program {
+      builder.add_list(edit shapes, kind, tree, roles, index)
+    } else {
+      match roles[index] {
+        :binder(_) => builder.add_local(shapes.intern(kind, []), u32(index))
+        :variable(binder) => builder.add_local(shapes.intern(kind, []), binder)
+        else => builder.add_word(shapes.intern(kind, tree.spelling(index)))
+      }
+    }
+
+    fragments.push(Fragment { shape, start: node.start, end: node.end })
+  }
+
+  fragments.reverse()
+  fragments
+}
+
+table kind_of(token: Token, role: Role) -> Kind {
+  :program | _            => :program
+  :list    | :clause      => :clause
+  :list    | _            => :list
+  :literal | _            => :word
+  _        | :binder(_)   => :binder
+  _        | :variable(_) => :variable
+  _        | :quoted      => :quoted_name
+  _        | _            => :word
+}
+
+// A finished fragment, and how many variables it uses whose scope goes beyond it.
+type Item { shape: Shape, variable_count: u32 }
+
+// `items` is a stack of the fragments that are waiting for their list. `variables` is a stack of
+// their variables, each as its binder's index, and sorted within each item. The rest is scratch.
+type Builder {
+  items: List<Item> = [],
+  variables: List<u32> = [],
+  numbered: List<u32> = [],
+  key: List<u8> = [],
+}
+
+fn Builder.add_word(edit self, shape: Shape) -> Shape {
+  @items.push(Item { shape, variable_count: 0 })
+  shape
+}
+
+fn Builder.add_local(edit self, shape: Shape, binder: u32) -> Shape {
+  @items.push(Item { shape, variable_count: 1 })
+  @variables.push(binder)
+  shape
+}
+
+// Replaces a list's items, on top of the stacks, with the list itself.
+fn Builder.add_list(
+  edit self,
+  edit shapes: ShapeTable,
+  kind: Kind,
+  tree: Syntax,
+  roles: [Role],
+  list: Int,
+) -> Shape {
+  var first_item = @items.size, first_variable = @variables.size
+  tree.each_item(list, _ => {
+    first_item -= 1
+    first_variable -= @items[first_item].variable_count
+  })
+
+  @numbered.clear()
+  @numbered.extend(@variables[first_variable..])
+  @numbered.sort()
+  @numbered.dedup()
+
+  @key.clear()
+  var at = first_variable
+  for item in @items[first_item..] {
+    @key.put_le32(u32(item.shape))
+    put_numbers(edit @key, @variables[at..at + item.variable_count], @numbered)
+    at += item.variable_count
+  }
+
+  shape = shapes.intern(kind, @key)
+
+  // The variables that this form binds go no further.
+  @numbered.retain(binder => roles[binder] != :binder(u32(list)))
+  @items.truncate(first_item)
+  @items.push(Item { shape, variable_count: u32(@numbered.size) })
+  @variables.truncate(first_variable)
+  @variables.extend(@numbered)
+  shape
+}
+
+// Writes where in `numbered` each of `used` is, as runs of a length and a first number, and then a
+// 0. With a number for each variable, a deep nest of lets would take quadratic space.
+fn put_numbers(edit key: List<u8>, used: [u32], numbered: [u32]) {
+  var at = 0
+  while at < used.size {
+    first = numbered.partition_point(binder => binder < used[at])
+    var length = 1
+    while at + length < used.size and used[at + length] == numbered[first + length] { length += 1 }
+    leb128.put(edit key, u64(length))
+    leb128.put(edit key, u64(first))
+    at += length
+  }
+
+  key.push(0)
+}

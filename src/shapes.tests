@@ -1,0 +1,62 @@
+// Says whether a fragment of one program has the shape of a fragment of another. Each program is
+// written as BEFORE«FRAGMENT»AFTER, or with no marks to mean all of it.
+fn match_up(first: Str, second: Str) -> Bool {
+  var shapes = ShapeTable.new()
+  shape = marked_shape(edit shapes, first)
+  shape == marked_shape(edit shapes, second)
+}
+
+fn marked_shape(edit shapes: ShapeTable, marked: Str) -> Shape {
+  fragments = intern_program(edit shapes, marked.replace("«", "").replace("»", ""))
+  start = marked.find_bytes("«") else return fragments[0].shape
+  fragments.first_where(fragment => fragment.start == start)?.shape else panic("nothing is marked")
+}
+
+test "local names, layout, comments and the kind of bracket don't matter" {
+  expect match_up(
+    "(define (f a b) (let ((c a)) (g c b 'q)))",
+    "; mine\n(define (f b a)\n  (let ([list b])\n    (g list a (quote q))))\n",
+  )
+  expect match_up("(lambda (a) (lambda (b) b))", "(lambda (a) (lambda (a) a))")
+}
+
+test "a variable can be renamed to any keyword that isn't used in its scope" {
+  name = each("quote", "cond", "lambda", "define", "let", "let*", "letrec")
+  expect match_up("(define (f g x) (g (x) 'x))", "(define (f {name} x) ({name} (x) 'x))")
+}
+
+test "everything else does matter" {
+  expect not match_up("(lambda (a b) (- a b))", "(lambda (a b) (- b a))")
+  expect not match_up("(lambda (a b) a)", "(lambda (a b) b)")
+  expect not match_up("(lambda (a) (lambda (b) a))", "(lambda (a) (lambda (a) a))")
+  expect not match_up("(lambda (a) g)", "(lambda (g) g)")
+  expect not match_up("(lambda (a) 'a)", "(lambda (b) 'b)")
+  expect not match_up("(define (f) 1)", "(define (g) 1)")
+  expect not match_up("(a (b) c)", "(a (b c))")
+  expect not match_up("a b", "(a b)")
+  expect not match_up("1", `"1"`)
+}
+
+test "a fragment has one shape whatever else is in scope" {
+  expect match_up(
+    "(lambda (a b) «(- b a)»)",
+    "(lambda (w x y) (let ((z 1) (v 2)) (f «(- z x)» w)))",
+  )
+}
+
+test "a fragment keeps the order and the identity of the variables from outside it" {
+  expect not match_up("(lambda (a b) «(- b a)»)", "(lambda (a b) «(- a b)»)")
+  expect not match_up("(lambda (a b) «(- a a)»)", "(lambda (a b) «(- a b)»)")
+  expect not match_up("(lambda (a) «(car a)»)", "(lambda (b) «(car a)»)")
+}
+
+test "a call isn't confused with data, a binding or a clause that looks like it" {
+  expect not match_up("(f «(car xs)»)", "(f '«(car xs)»)")
+  expect not match_up("(lambda (f) «(f 0)»)", "(let («(f 0)») f)")
+  expect not match_up("(lambda (f) «(f 0)»)", "(lambda (f) (cond «(f 0)»))")
+}
+
+test "parameters stay apart when their numbers take more than a byte" {
+  parameters = List.filled_by(300, n => "p{n}").join(" ")
+  expect not match_up("(lambda ({parameters}) p1)", "(lambda ({parameters}) p{each(129, 257)})")
+}
