@@ -1,3 +1,5 @@
+import ./model
+
 // Says whether a fragment of one program has the shape of a fragment of another. Each program is
 // written as BEFORE«FRAGMENT»AFTER, or with no marks to mean all of it.
 fn match_up(first: Str, second: Str) -> Bool {
@@ -59,4 +61,28 @@ test "a call isn't confused with data, a binding or a clause that looks like it"
 test "parameters stay apart when their numbers take more than a byte" {
   parameters = List.filled_by(300, n => "p{n}").join(" ")
   expect not match_up("(lambda ({parameters}) p1)", "(lambda ({parameters}) p{each(129, 257)})")
+}
+
+test "renaming every local changes no fragment's shape" (seed: u32) {
+  program = model.program(seed, 4)
+  var shapes = ShapeTable.new()
+  original = intern_program(edit shapes, program.text).map(fragment => fragment.shape)
+  expect intern_program(edit shapes, program.renamed).map(fragment => fragment.shape) == original
+}
+
+test "fragments share a shape just when the model says so, even if every hash collides" (
+  seed: u32,
+) {
+  var shapes = if each(false, true) { ShapeTable.new(hash_factor: 0) } else { ShapeTable.new() }
+  var shape_by_meaning = Map<Text, Shape>(), meaning_by_shape = Map<Shape, Text>()
+  for student in 0..6 {
+    program = model.program(Int(seed) * 6 + student, 3)
+    fragments = intern_program(edit shapes, program.text)
+    expect fragments.size == program.parts.size
+    for index, part in program.parts {
+      shape = fragments[index].shape
+      expect shape_by_meaning.get_or_insert(part.meaning, shape) == shape
+      expect meaning_by_shape.get_or_insert(shape, part.meaning) == part.meaning
+    }
+  }
 }

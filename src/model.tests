@@ -1,0 +1,196 @@
+// Makes up programs, and works out what's true of them in a slow and obvious way. It knows where
+// each variable is bound and each word is printed because it chose them, so it needs no parser and
+// shares no code with the program.
+import random { Rng }
+
+// Two fragments are equal exactly when their `meaning` is. `span` is LINE:COLUMN-LINE:COLUMN.
+pub data Part { meaning: Text, span: Text }
+
+// `renamed` has a different name for every local. The first of `parts` is the whole program.
+pub data Program { text: Text, renamed: Text, parts: List<Part> }
+
+// With so few names, they often hide each other, and are often global too.
+const names: List<Text> = ["a", "b", "λ"]
+const literals: List<Text> = ["1", "\"(;\n\""]
+const gaps: List<Text> = [" ", " ", "\t", "\n", "\r\n  ", "\r", " ; é (\"\n\n"]
+
+type Word { text: Text, tag: Text = "", variable: Int? = none }
+
+// `form` is the index of the word that opens the form which binds it.
+type Variable { name: Text, form: Int }
+
+// A scope is a list of indexes into `variables`, with the innermost last.
+type Writer { rng: Rng, words: List<Word> = [], variables: List<Variable> = [] }
+
+pub fn program(seed: Int, depth: Int) -> Program {
+  var writer = Writer { rng: random.new(seed) }
+  writer.expression([], depth)
+  (text, starts, ends) = writer.lay_out()
+  last_word = writer.words.size - 1
+  var parts: List<Part> = [
+    Part {
+      meaning: "program {writer.meaning(0, last_word)}",
+      span: "{starts[0]}-{ends[last_word]}",
+    },
+  ]
+  for first, word in writer.words {
+    if word.text == ")" { continue }
+    last = writer.last_word_of(first)
+    parts.push(Part { meaning: writer.meaning(first, last), span: "{starts[first]}-{ends[last]}" })
+  }
+
+  renamed =
+    writer.words.map(word => if word.variable is some(id) { "v{id}" } else { "{word.text}" })
+  Program { text, renamed: renamed.join(" "), parts }
+}
+
+fn Writer.put(edit self, text: Str, tag: Str = "") { @words.push(Word { text, tag }) }
+
+fn Writer.open(edit self, keyword: Str) {
+  @put("(")
+  @put(keyword)
+}
+
+fn Writer.put_binder(edit self, id: Int) {
+  @words.push(Word { text: @variables[id].name, tag: "binds:", variable: id })
+}
+
+fn Writer.new_variables(edit self, form: Int, at_most: Int) -> List<Int> {
+  count = @rng.below(at_most + 1)
+  var ids = List<Int>()
+  for name in @rng.sample(names, count) {
+    ids.push(@variables.size)
+    @variables.push(Variable { name, form })
+  }
+
+  ids
+}
+
+fn Writer.expression(edit self, scope: List<Int>, depth: Int) {
+  form = @words.size
+  match @rng.below(if depth == 0 { 2 } else { 12 }) {
+    0 if @rng.chance(0.3) => return @put(literals[@rng.below(literals.size)])
+    0 | 1 => {
+      name = names[@rng.below(names.size)]
+      variable: Int? = scope.last_where(id => @variables[id].name == name)
+      return @words.push(Word { text: name, variable })
+    }
+    2 => {
+      @open("quote")
+      @put(names[@rng.below(names.size)], "quoted:")
+    }
+    3 => {
+      @open("cond")
+      @put("(", "clause:")
+      for _ in 0..2 { @expression(scope, depth - 1) }
+      @put(")")
+    }
+    4 | 5 => {
+      parameters = @new_variables(form, 3)
+      @open("lambda")
+      @put("(")
+      for id in parameters { @put_binder(id) }
+      @put(")")
+      @body(form, scope + parameters, depth - 1)
+    }
+    6 => @let_form("let", scope, depth - 1)
+    7 => @let_form("let*", scope, depth - 1)
+    8 => @let_form("letrec", scope, depth - 1)
+    else => {
+      @put("(")
+      for _ in 0..2 + @rng.below(2) { @expression(scope, depth - 1) }
+    }
+  }
+
+  @put(")")
+}
+
+fn Writer.let_form(edit self, keyword: Str, scope: List<Int>, depth: Int) {
+  form = @words.size
+  loop_name = @new_variables(form, if keyword == "let" { 1 } else { 0 })
+  bound = @new_variables(form, 2)
+  @open(keyword)
+  for id in loop_name { @put_binder(id) }
+  @put("(")
+  var value_scope = if keyword == "letrec" { scope + bound } else { copy scope }
+  for id in bound {
+    @put("(")
+    @put_binder(id)
+    @expression(value_scope, depth)
+    @put(")")
+    if keyword == "let*" { value_scope.push(id) }
+  }
+
+  @put(")")
+  @body(form, scope + loop_name + bound, depth)
+}
+
+fn Writer.body(edit self, form: Int, scope: List<Int>, depth: Int) {
+  defined = @new_variables(form, if @rng.chance(0.3) { 2 } else { 0 })
+  for id in defined {
+    parameters = @new_variables(@words.size, 2)
+    @open("define")
+    if parameters.size > 0 { @put("(") }
+    @put_binder(id)
+    for parameter in parameters { @put_binder(parameter) }
+    if parameters.size > 0 { @put(")") }
+    @expression(scope + defined + parameters, depth)
+    @put(")")
+  }
+
+  @expression(scope + defined, depth)
+}
+
+// Returns the text, and the LINE:COLUMN of each word's first character and of its last.
+fn Writer.lay_out(edit self) -> (Text, List<Text>, List<Text>) {
+  var text = "", starts = List<Text>(), ends = List<Text>()
+  for word in @words {
+    text.add(gaps[@rng.below(gaps.size)])
+    starts.push(place_of_last_character(text + "?"))
+    text.add(word.text)
+    ends.push(place_of_last_character(text))
+  }
+
+  (text, starts, ends)
+}
+
+fn place_of_last_character(text: Str) -> Text {
+  plain = text.replace("\r\n", "\n").replace("\r", "\n")
+  lines = plain.lines()
+  "{lines.size}:{lines[lines.size - 1].char_count()}"
+}
+
+fn Writer.last_word_of(self, first: Int) -> Int {
+  var depth = 0
+  for at in first..@words.size {
+    if @words[at].text == "(" { depth += 1 }
+    if @words[at].text == ")" { depth -= 1 }
+    if depth == 0 { return at }
+  }
+
+  panic("every bracket is closed")
+}
+
+// Spells out a fragment. Its own variables and those from outside it are counted separately, each
+// in the order of their binders in the text.
+fn Writer.meaning(self, first: Int, last: Int) -> Text {
+  words = @words[first..last + 1]
+  var own = List<Int>(), outer = List<Int>()
+  for binder in @words {
+    if binder.tag == "binds:" and binder.variable is some(id) and words.any(w => w.variable == id) {
+      if @variables[id].form >= first { own.push(id) } else { outer.push(id) }
+    }
+  }
+
+  var meaning = ""
+  for word in words {
+    meaning.add(word.tag)
+    match word.variable {
+      some(id) if own.find(id) is some(rank) => meaning.add("own{rank} ")
+      some(id) if outer.find(id) is some(rank) => meaning.add("outer{rank} ")
+      else => meaning.add("{word.text} ")
+    }
+  }
+
+  meaning
+}
