@@ -1,0 +1,1 @@
+(define (sum xs) (foldl + 0 xs))
