@@ -25,6 +25,10 @@ pub fn Classroom.add(edit self, name: Str, text: [u8]) {
   @submissions.push(Submission { name, text, fragments })
 }
 
+pub fn Classroom.is_lone_variable(self, shape: Shape) -> Bool {
+  @shapes.kind_of(shape) is :binder | :variable
+}
+
 // Returns the indexes of each group's submissions. The largest group is first, and ties stay in the
 // order that they were added.
 pub fn Classroom.groups(self) -> List<List<Size>> {

@@ -37,6 +37,8 @@ pub fn ShapeTable.new(hash_factor: u64 = golden_ratio) -> ShapeTable {
   ShapeTable { keys: [], entries: [], slots: List.filled(initial_slots, empty_slot), hash_factor }
 }
 
+pub fn ShapeTable.kind_of(self, shape: Shape) -> Kind { @entries[Int(shape)].kind }
+
 spec fn ShapeTable.key_at(self, number: Int) -> [u8] {
   entry = @entries.get(number) else return []
   @keys[entry.start..entry.end]

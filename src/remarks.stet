@@ -1,0 +1,107 @@
+// An instructor's remarks. Each is written about one place in one submission, and is kept under the
+// shape of the fragment that's there.
+import ./classroom { Classroom, Submission }
+import ./position { Position, line_at }
+import ./shape_table { Shape }
+import ./shapes { Fragment }
+
+pub type Remarks { pub readonly by_shape: Map<Shape, List<Text>> }
+
+pub table Problem | message: Str {
+  malformed       | "expected FILE:LINE:COLUMN: REMARK, FILE:LINE: REMARK or FILE: REMARK"
+  unknown_file    | "no submission that was read has that name"
+  ambiguous_file  | "several submissions have that name, so give more of its path"
+  no_fragment     | "no fragment starts there"
+  lone_variable   | "that's a local variable by itself, which would match every other one"
+}
+
+pub fn Remarks.new() -> Remarks { Remarks { by_shape: Map() } }
+
+// Takes one line of a remarks file.
+pub fn Remarks.add_line(edit self, class: Classroom, line: Str) {
+  entry = line.trim()
+  if entry.is_empty() or entry.starts_with("#") { return }
+  (location, some(remark)) = entry.cut_text(": ") else fail Problem.malformed
+
+  (file, place) = parse_location(location)
+  fragment =
+    fragment_at(submission_named(class.submissions, file), place) else fail Problem.no_fragment
+  if class.is_lone_variable(fragment.shape) { fail Problem.lone_variable }
+  @by_shape.get_or_insert(fragment.shape, []).push_unique(remark.trim())
+}
+
+type Place = whole_file | line(Int) | exact(line: Int, column: Int)
+
+fn parse_location(location: Str) -> (Str, Place) {
+  (before_last, last) = cut_number(location) else return (location, :whole_file)
+  (file, line) = cut_number(before_last) else return (before_last, :line(last))
+  (file, :exact(line, last))
+}
+
+fn cut_number(text: Str) -> (Str, Int)? {
+  (before, digits) = text.cut_last(':')
+  (before, try (try digits).parse_digits(10))
+}
+
+// A name may leave out leading folders, as long as only one submission fits it.
+fn submission_named(submissions: [Submission], name: Str) -> read Submission {
+  if submissions.find_where(one => one.name == name) is some(index) { return submissions[index] }
+
+  ending = "/{name}"
+  index = submissions.find_where(one => one.name.ends_with(ending)) else fail Problem.unknown_file
+  if submissions[index + 1..].any(one => one.name.ends_with(ending)) { fail Problem.ambiguous_file }
+  submissions[index]
+}
+
+fn fragment_at(submission: Submission, place: Place) -> Fragment? {
+  if place is :whole_file { return submission.fragments[0] }
+
+  var start = Position {}
+  for fragment in submission.fragments[1..] {
+    start = start.moved_to(submission.text, fragment.start)
+    if place == :line(start.line) or place == :exact(start.line, start.column) { return fragment }
+  }
+
+  none
+}
+
+// A fragment that has remarks. `end` is just past its last character.
+pub data Occurrence { shape: Shape, start: Position, end: Position }
+
+pub fn Remarks.occurrences_in(self, submission: Submission) -> List<Occurrence> {
+  // No fragment with a remark is missed.
+  claim every fragment in submission.fragments {
+    if @by_shape.has(fragment.shape) {
+      any found in result { is_at(found, fragment) }
+    }
+  }
+
+  // Nothing else is found.
+  claim every found in result {
+    @by_shape.has(found.shape) and any fragment in submission.fragments { is_at(found, fragment) }
+  }
+
+  // The lines are those of this student's own text.
+  claim every found in result {
+    found.start.line == line_at(submission.text, found.start.offset)
+      and found.end.line == line_at(submission.text, found.end.offset)
+  }
+
+  var occurrences = List<Occurrence>(), start = Position {}
+  for fragment in submission.fragments {
+    invariant start.line == line_at(submission.text, start.offset)
+
+    if not @by_shape.has(fragment.shape) { continue }
+    start = start.moved_to(submission.text, fragment.start)
+    end = start.moved_to(submission.text, fragment.end)
+    occurrences.push(Occurrence { shape: fragment.shape, start, end })
+  }
+
+  occurrences
+}
+
+spec fn is_at(found: Occurrence, fragment: Fragment) -> Bool {
+  found.shape == fragment.shape
+    and found.start.offset == fragment.start
+    and found.end.offset == fragment.end
+}

@@ -1,0 +1,73 @@
+import ./model
+
+fn class_of(files: [(Str, Str)]) -> Classroom {
+  var class = Classroom.new()
+  for (name, text) in files { class.add(name, text) }
+  class
+}
+
+// Returns each place that a remark is copied to.
+fn copies(class: Classroom, line: Str) -> List<Text> {
+  var remarks = Remarks.new(), places = List<Text>()
+  remarks.add_line(class, line)
+  for submission in class.submissions {
+    for found in remarks.occurrences_in(submission) {
+      start = "{found.start.line}:{found.start.column}"
+      places.push("{submission.name}:{start}-{found.end.line}:{found.end.column - 1}")
+    }
+  }
+
+  places
+}
+
+test "a remark is about a whole file, the first fragment on a line, or an exact place" {
+  class = class_of([("a", "(f\n  (g 1) 2)"), ("b", "(f (g 1) 2) 3")])
+  expect copies(class, "a: why?") == ["a:1:1-2:10"]
+  expect copies(class, "a:1: why?") == ["a:1:1-2:10", "b:1:1-1:11"]
+  expect copies(class, "a:2: why: 1?") == ["a:2:3-2:7", "b:1:4-1:8"]
+  expect copies(class, "a:2:9: why?") == ["a:2:9-2:9", "b:1:10-1:10"]
+}
+
+test "a file's name may leave out folders, unless that fits several" {
+  class = class_of([("in/ann/x", "1"), ("in/joann/x", "2"), ("in/y", "3"), ("y", "4")])
+  expect copies(class, "ann/x: ok") == ["in/ann/x:1:1-1:1"]
+  expect copies(class, "y: ok") == ["y:1:1-1:1"]
+  expect copies(class, "x: ok") fails Problem.ambiguous_file
+  expect copies(class, "nn/x: ok") fails Problem.unknown_file
+}
+
+test "a remark that can't be placed is refused, and not moved to something nearby" {
+  class = class_of([("a", "(lambda (x)\n\n  (car x))")])
+  for line in ["a", "a:1:", "a:1: ", "a:1 why?"] {
+    expect copies(class, line) fails Problem.malformed
+  }
+
+  for place in ["0", "2", "4", "1:0", "1:3", "3:1", "3:9", "3:99"] {
+    expect copies(class, "a:{place}: why?") fails Problem.no_fragment
+  }
+
+  expect copies(class, each("a:1:10: why?", "a:3:8: why?")) fails Problem.lone_variable
+}
+
+test "a remark is copied to just the places that the model gives" (seed: u32, choice: u16) {
+  programs = List.filled_by(5, student => model.program(Int(seed) * 5 + student, 3))
+  var class = Classroom.new()
+  for student, program in programs { class.add("s{student}", program.text) }
+
+  parts = programs[0].parts[1..]
+  chosen = parts[Int(choice) % parts.size]
+  line = "s0:{chosen.span.cut('-').0}: why?"
+  if chosen.meaning is "outer0 " | "binds:outer0 " {
+    expect copies(class, line) fails Problem.lone_variable
+    return
+  }
+
+  var expected = List<Text>()
+  for student, program in programs {
+    for part in program.parts {
+      if part.meaning == chosen.meaning { expected.push("s{student}:{part.span}") }
+    }
+  }
+
+  expect copies(class, line) == expected
+}
