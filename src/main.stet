@@ -1,22 +1,26 @@
 // shapes groups FILE...
+// shapes remarks REMARKS FILE...
 import cli
 import io
 import system
 import ./classroom { Classroom }
+import ./remarks { Remarks }
 import ./report
 import ./syntax
 
 // Groups students' programs by their shape, whatever their local variables are named.
 type Command =
-  | groups(files: Files)  // list the groups of equivalent submissions
+  | groups(files: Files)                      // list the groups of equivalent submissions
+  | remarks(remarks: cli.File, files: Files)  // copy each remark to wherever its fragment occurs
 
 Command is cli.Cli
 
 type Files = List<cli.File> where it.size > 0
 
 const some_left_out: u8 = 1
+const could_not_start: u8 = 2
 
-const byte_order_mark: [u8] = [0xef, 0xbb, 0xbf]
+const byte_order_mark = "\u{feff}"
 
 fn warn(message: Str) { Log.line("shapes: {system.unquoted_line(message)}") }
 
@@ -48,9 +52,32 @@ fn print_groups(files: [cli.File]) -> u8 {
   exit_code
 }
 
+fn print_remarks(remarks_file: cli.File, files: [cli.File]) -> u8 {
+  written = io.read_text(remarks_file.path()) catch error {
+    warn(error.unquoted())
+    return could_not_start
+  }
+
+  (class, reading_code) = read_submissions(files)
+  var attached = Remarks.new(), exit_code = reading_code
+  for index, line in written.trim_prefix(byte_order_mark).lines() {
+    attached.add_line(class, line) catch problem {
+      warn("left out {remarks_file.text()}:{index + 1}: {problem.message}")
+      exit_code = some_left_out
+    }
+  }
+
+  io.with_stdout(print => {
+    for submission in class.submissions { print(report.feedback(submission, attached)) }
+  })
+
+  exit_code
+}
+
 fn main() -> u8 {
   command = cli.read<Command>("shapes") catch error { return cli.report(error) }
   match command {
     :groups(files) => print_groups(files)
+    :remarks(remarks_file, files) => print_remarks(remarks_file, files)
   }
 }

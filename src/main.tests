@@ -63,6 +63,60 @@ test "a byte-order mark isn't code" with scenarios {
   })
 }
 
+test "a remark is copied to each student's own lines and words" with scenarios {
+  with_tool(() => {
+    write_file("notes", "\u{feff}# Week 1\r\n\r\nann:2:6: Is it empty?\r\nbo: Good.\r\n")
+    expect run_command("remarks notes ann bo cy di") == CommandResult {
+      stdout: """
+        ann:1:1-2:15: Good.
+            (define (f xs) ...
+        ann:2:6-2:13: Is it empty?
+            (car xs)
+        bo:2:1-3:7: Good.
+            (define (f ys) (g (car ...
+        bo:2:19-3:5: Is it empty?
+            (car ...
+        cy:3:8-3:15: Is it empty?
+            (car zs)
+        cy:3:17-3:23: Is it empty?
+            (car n)
+
+        """,
+    }
+  })
+}
+
+test "a fragment can have several remarks, but gets each only once" with scenarios {
+  with_tool(() => {
+    write_file("notes", "ann:2:6: One.\nbo:2:19: Two.\nbo:2:19: One.\n")
+    expect run_command("remarks notes ann bo").stdout
+      .starts_with("ann:2:6-2:13: One.\n    (car xs)\nann:2:6-2:13: Two.\n    (car xs)\nbo:")
+  })
+}
+
+test "a remark that can't be placed is reported, and the others are still copied" with scenarios {
+  with_tool(() => {
+    write_file("notes", "di:9: Where?\n\ndi: Good.\nann: Who?\n")
+    expect run_command("remarks notes di") == CommandResult {
+      exit_code: 1,
+      stdout: "di:1:1-1:18: Good.\n    (define (f xs) xs)\n",
+      stderr: "shapes: left out notes:1: no fragment starts there\n"
+        + "shapes: left out notes:4: no submission that was read has that name\n",
+    }
+
+    expect run_command("remarks gone di")
+      == CommandResult { exit_code: 2, stderr: "shapes: gone: no such file or folder\n" }
+  })
+}
+
+test "a student's control characters don't reach the terminal" with scenarios {
+  with_tool(() => {
+    write_file("ed", "\u{feff}(f\t\"\x1b[2J\")")
+    write_file("notes", "ed:1: Hm.")
+    expect run_command("remarks notes ed").stdout == "ed:1:1-1:10: Hm.\n    (f \"\u{fffd}[2J\")\n"
+  })
+}
+
 test "it needs a command and a file" with scenarios {
   with_tool(() => {
     expect run_command("").exit_code == 2

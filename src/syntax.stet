@@ -33,7 +33,7 @@ pub table Mistake  | message: Str {
 pub data SyntaxError { mistake: Mistake, offset: Size }
 
 const blanks = ascii_set(" \t\r\n\x0c")
-const line_ends = ascii_set("\r\n")
+pub const line_ends = ascii_set("\r\n")
 const word_ends = ascii_set_where(c => c <= ' ' or c == 0x7f or "()[]\{}\";'`,|".has(c))
 
 // `open` has the index of each list that has begun and not ended, with the innermost last.

@@ -23,6 +23,10 @@ echo '(lambda (y) (car y))' > bo.scm
 expect_exit 0 "$PROGRAM" groups ann.scm bo.scm
 expect_text out '2 submissions in 1 group'
 
+echo 'ann.scm:1:13: Is it empty?' > remarks.txt
+expect_exit 0 "$PROGRAM" remarks remarks.txt ann.scm bo.scm
+expect_text out 'bo.scm:1:13-1:19: Is it empty?'
+
 mkdir folder
 expect_exit 1 "$PROGRAM" groups ann.scm missing folder
 expect_text out '1 submission in 1 group'
