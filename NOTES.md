@@ -15,3 +15,23 @@
 4. Every copied remark points to the right lines in that student's original text.
 5. No submission is lost: each is in exactly one group, or is reported as left out. A broken one never
    spoils the results for the others.
+
+## Other rules
+- The largest group is first. Ties, a group's members and the copied remarks follow the command line's
+  order. Within a file, remarks are in the order that their fragments start.
+- A path that's given twice, spelled the same way, counts once.
+- A file with no code, or with a malformed binding form, is left out. So is one that binds a name twice
+  in one place (`let*` may), or has a `define` that's neither at the top level nor directly in a body.
+- Scheme's other notation is refused: a lone dot, `` ` ``, `,`, `|`, braces, and a word that starts with
+  `#` other than `#t` and `#f`.
+- Global names, numbers and strings are compared by their spelling, so `1.0` isn't `1`. The order of
+  definitions counts.
+- A local may have a keyword's name, and then hides it. `'x` is always a quotation.
+- A remark on a call isn't copied to quoted names, a binding or a `cond` clause that looks like it.
+- A remark can't be about a local variable by itself, since that would match every other one.
+- A remark's file has to be among the submissions. Its name may leave out leading folders, if only one
+  submission fits. The location ends at the line's first `: `.
+- The same words, attached twice to equal fragments, are printed once.
+- A column counts characters from 1. A tab is one, and a byte-order mark is none.
+- Control characters in names, code and remarks are printed as U+FFFD, but a tab in code or a remark is
+  printed as a space.

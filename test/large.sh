@@ -1,0 +1,42 @@
+#!/bin/sh
+# Runs the built program, $PROGRAM, on a large class and on very deep and very wide programs.
+set -eu
+
+# 2,000 students take 20 approaches. No two use the same names, and their lines differ too.
+awk 'BEGIN {
+  for (student = 0; student < 2000; student++) {
+    file = "s" student ".scm"
+    for (line = 0; line < student % 7; line++) print "; thinking" > file
+    for (n = 0; n < 50; n++) {
+      printf "(define (f%d x%d)\n  (+ (car x%d) %d))\n", n, student, student, n * (student % 20 + 1) > file
+    }
+    close(file)
+  }
+}'
+"$PROGRAM" groups s*.scm > out
+grep -qx '2,000 submissions in 20 groups' out
+[ "$(grep -c ': 100 submissions$' out)" = 20 ]
+
+echo 's0.scm:2: Why add 0?' > remarks.txt
+"$PROGRAM" remarks remarks.txt s*.scm > out
+[ "$(grep -c 'Why add 0' out)" = 2000 ]
+grep -qxF 's1999.scm:6:3-6:19: Why add 0?' out
+
+# Half a million brackets deep, 5,000 lets deep, and 200,000 parameters wide.
+for name in a b; do
+  awk -v name=$name 'BEGIN {
+    for (n = 0; n < 500000; n++) printf "("
+    for (n = 0; n < 5000; n++) print "(let ((" name n " 1))"
+    printf "(lambda ("
+    for (n = 5000; n < 205000; n++) printf " %s%d", name, n
+    print ")"
+    for (n = 0; n < 205000; n++) printf "(car %s%d)", name, n * 7 % 205000
+    for (n = 0; n < 505001; n++) printf ")"
+  }' > $name
+done
+"$PROGRAM" groups a b > out
+grep -qx '2 submissions in 1 group' out
+
+echo 'a:5002: Is it empty?' > remarks.txt
+"$PROGRAM" remarks remarks.txt a b > out
+[ "$(grep -c '^b:5002:' out)" = 205000 ]
