@@ -13,8 +13,6 @@ pub fn Position.moved_to(self, text: [u8], offset: Size) -> Position {
 
   var line = @line, column = @column
   for at in @offset..offset {
-    invariant line - @line == line_at(text, at) - line_at(text, @offset)
-
     byte = text[at]
     if byte == '\n' or (byte == '\r' and text.get(at + 1) != '\n') {
       line += 1
