@@ -7,6 +7,10 @@
 - **When are two fragments equal, if they use variables that are bound outside them?** Taken as: when
   those variables were bound in the same order, whatever else is in scope. So a remark on `(- b a)`
   follows it into a `let`, but isn't copied to `(- a b)`.
+- **What does `(define g 2)` mean in a body that has itself defined a local named `define`?** It could
+  be a renamed `(h g 2)` or another definition, and rule 2 forbids grouping it with both. Taken as a
+  definition if it's well formed as one and isn't the body's last item, and otherwise as a call. So
+  renaming `h` to `define` in `(define h 1) (h g 2) g` isn't a consistent renaming.
 
 ## Rules that must always hold
 1. Consistently renaming local variables never changes a submission's group.
@@ -26,7 +30,8 @@
   `#` other than `#t` and `#f`.
 - Global names, numbers and strings are compared by their spelling, so `1.0` isn't `1`. The order of
   definitions counts.
-- A local may have a keyword's name, and then hides it. `'x` is always a quotation.
+- A local may have a keyword's name, and then hides it, except from the definitions beside its own (see
+  above). `'x` is always a quotation. A renaming that hides a keyword or a name in use isn't consistent.
 - A remark on a call isn't copied to quoted names, a binding or a `cond` clause that looks like it.
 - A remark can't be about a local variable by itself, since that would match every other one.
 - A remark's file has to be among the submissions. Its name may leave out leading folders, if only one
