@@ -32,6 +32,8 @@
   definitions counts.
 - A local may have a keyword's name, and then hides it, except from the definitions beside its own (see
   above). `'x` is always a quotation. A renaming that hides a keyword or a name in use isn't consistent.
+- Locals count as bound in the order that they come into scope. So the names of a body's definitions or
+  a `letrec` come before all that's bound inside it, even if they're written further down.
 - A remark on a call isn't copied to quoted names, a binding or a `cond` clause that looks like it.
 - A remark can't be about a local variable by itself, since that would match every other one.
 - A remark's file has to be among the submissions. Its name may leave out leading folders, if only one

@@ -172,7 +172,8 @@ fn Writer.last_word_of(self, first: Int) -> Int {
 }
 
 // Spells out a fragment. Its own variables and those from outside it are counted separately, each
-// in the order of their binders in the text.
+// in the order of their binders in the text, except that an outer form's are bound before an
+// inner's.
 fn Writer.meaning(self, first: Int, last: Int) -> Text {
   words = @words[first..last + 1]
   var own = List<Int>(), outer = List<Int>()
@@ -181,6 +182,8 @@ fn Writer.meaning(self, first: Int, last: Int) -> Text {
       if @variables[id].form >= first { own.push(id) } else { outer.push(id) }
     }
   }
+
+  outer.sort_by(id => @variables[id].form)
 
   var meaning = ""
   for word in words {

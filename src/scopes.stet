@@ -1,14 +1,22 @@
-// Finds where each local variable is bound. After this pass a local is known only by the index of
-// its binder, and nothing reads its name again.
+// Finds where each local variable is bound. After this pass a local is known only by its number,
+// and nothing reads its name again.
 import ./syntax { Mistake, Syntax }
 
 pub type Role =
   | as_written  // a global name, a literal or an ordinary list
   | quoted
   | clause
-  | definition             // a define, in a place where one is allowed
-  | binder(form: u32)      // a local's name, which is in scope until the end of `form`
-  | variable(binder: u32)  // a use of a local
+  | definition            // a define, in a place where one is allowed
+  | binder(local: u32)    // a local's name, where it's bound
+  | variable(local: u32)  // a use of a local
+
+// A local is named by the node `binder`, and is in scope until the end of the node `form`.
+pub data Local { binder: u32, form: u32 }
+
+// Each node has a role. Locals are numbered as they come into scope, and not by where they're
+// written, so a helper that's defined further down still comes before the parameters of its
+// callers.
+pub data Scopes { roles: List<Role>, locals: List<Local> }
 
 // What a recursive walk would keep on the call stack. Every number is a node's index.
 type Step =
@@ -18,18 +26,18 @@ type Step =
   | leave(form: Int)
 
 // A local that's in scope, and the one of the same name that it hides.
-type Binding { binder: Int, hidden: Int? }
+type Binding { local: Local, hidden: u32? }
 
 type Resolver {
   tree: read Syntax,
   roles: List<Role>,
-  binder_by_name: Map<List<u8>, Int> = Map(),
+  locals: List<Local> = [],
+  local_by_name: Map<List<u8>, u32> = Map(),
   bindings: List<Binding> = [],
   steps: List<Step> = [],
 }
 
-// Returns each node's role.
-pub fn resolve(tree: Syntax) -> List<Role> {
+pub fn resolve(tree: Syntax) -> Scopes {
   var resolver = Resolver { tree, roles: List.filled(tree.nodes.size, Role.as_written) }
   resolver.steps.push(:enter_body(syntax.root + 1, syntax.root))
   while resolver.steps.pop() is some(step) {
@@ -45,7 +53,7 @@ pub fn resolve(tree: Syntax) -> List<Role> {
     resolver.steps[waiting..].reverse()
   }
 
-  take resolver.roles
+  Scopes { roles: take resolver.roles, locals: take resolver.locals }
 }
 
 type Keyword = quote | cond | lambda | define | let | let_star | letrec
@@ -68,15 +76,15 @@ fn Resolver.keyword_of(self, form: Int) -> Keyword? {
   if @tree.token(head) is :quote_mark { return :quote }
   name = @tree.spelling(head)
   keyword = try keyword_named(name)
-  if @binder_by_name.has(name) { none } else { keyword }
+  if @local_by_name.has(name) { none } else { keyword }
 }
 
 // Resolves a run of expressions. Calls bind nothing, so it goes straight through their nodes, and
 // stops only at a form that does.
 fn Resolver.scan(edit self, from: Int, to: Int) {
   for index in from..to {
-    if @tree.token(index) is :name and @binder_by_name.get(@tree.spelling(index)) is some(binder) {
-      @roles[index] = :variable(u32(binder))
+    if @tree.token(index) is :name and @local_by_name.get(@tree.spelling(index)) is some(local) {
+      @roles[index] = :variable(local)
     }
 
     keyword = if @roles[index] is :definition { some(Keyword.define) } else { @keyword_of(index) }
@@ -206,22 +214,27 @@ fn is_written_as_define(tree: Syntax, form: Int) -> Bool {
 }
 
 fn Resolver.bind(edit self, name: Int, form: Int, group_start: Int) {
-  @roles[name] = :binder(u32(form))
-  hidden: Int? = @binder_by_name.get(@tree.spelling(name))
-  if hidden is some(other) and other >= group_start and @roles[other] == @roles[name] {
+  hidden: u32? = @local_by_name.get(@tree.spelling(name))
+  if hidden is some(other)
+      and @locals[other].form == form
+      and @locals[other].binder >= group_start {
     fail @tree.error(:bound_twice, name)
   }
 
-  @binder_by_name[@tree.spelling(name)] = name
-  @bindings.push(Binding { binder: name, hidden })
+  number = u32(@locals.size)
+  local = Local { binder: u32(name), form: u32(form) }
+  @locals.push(local)
+  @roles[name] = :binder(number)
+  @local_by_name[@tree.spelling(name)] = number
+  @bindings.push(Binding { local, hidden })
 }
 
 fn Resolver.leave(edit self, form: Int) {
-  while @bindings.last() is some(binding) and @roles[binding.binder] == :binder(u32(form)) {
-    name = @tree.spelling(binding.binder)
+  while @bindings.last() is some(binding) and binding.local.form == form {
+    name = @tree.spelling(binding.local.binder)
     match binding.hidden {
-      some(hidden) => @binder_by_name[name] = hidden
-      none => _ = @binder_by_name.swap_remove(name)
+      some(hidden) => @local_by_name[name] = hidden
+      none => _ = @local_by_name.swap_remove(name)
     }
 
     _ = @bindings.pop()

@@ -1,12 +1,12 @@
 // Rewrites a program with each local as #N, where its binder is the Nth in the text.
 fn numbered(text: Str) -> Text {
   tree = syntax.parse(text)
-  roles = resolve(tree)
+  Scopes { roles, locals } = resolve(tree)
   var rewritten = "", copied = 0
   for index, node in tree.nodes {
     binder: Int = match roles[index] {
       :binder(_) => index
-      :variable(bound_at) => bound_at
+      :variable(local) => locals[local].binder
       else => continue
     }
 

@@ -5,7 +5,7 @@
 // (lambda (a b c) (- c a)), the subtraction numbers a as 0 and c as 1. Unlike a de Bruijn index,
 // that doesn't depend on what else is in scope, so a fragment has one shape wherever it is.
 import leb128
-import ./scopes { Role }
+import ./scopes { Local, Role, Scopes }
 import ./shape_table { Kind, Shape, ShapeTable }
 import ./syntax { Syntax, Token }
 
@@ -17,17 +17,16 @@ pub fn intern_program(edit shapes: ShapeTable, text: [u8]) -> List<Fragment> {
   require text.size <= syntax.max_text_bytes
 
   tree = syntax.parse(text)
-  roles = scopes.resolve(tree)
+  Scopes { roles, locals } = scopes.resolve(tree)
   var builder = Builder {}, fragments = List<Fragment>()
   fragments.reserve(tree.nodes.size)
   for index, node in reverse tree.nodes {
     kind = kind_of(node.token, roles[index])
     shape = if node.token is :list | :program {
-      builder.add_list(edit shapes, kind, tree, roles, index)
+      builder.add_list(edit shapes, kind, tree, locals, index)
     } else {
       match roles[index] {
-        :binder(_) => builder.add_local(shapes.intern(kind, []), u32(index))
-        :variable(binder) => builder.add_local(shapes.intern(kind, []), binder)
+        :binder(local) | :variable(local) => builder.add_local(shapes.intern(kind, []), local)
         else => builder.add_word(shapes.intern(kind, tree.spelling(index)))
       }
     }
@@ -54,7 +53,7 @@ table kind_of(token: Token, role: Role) -> Kind {
 type Item { shape: Shape, variable_count: u32 }
 
 // `items` is a stack of the fragments that are waiting for their list. `variables` is a stack of
-// their variables, each as its binder's index, and sorted within each item. The rest is scratch.
+// their variables, each as its local's number, and sorted within each item. The rest is scratch.
 type Builder {
   items: List<Item> = [],
   variables: List<u32> = [],
@@ -67,9 +66,9 @@ fn Builder.add_word(edit self, shape: Shape) -> Shape {
   shape
 }
 
-fn Builder.add_local(edit self, shape: Shape, binder: u32) -> Shape {
+fn Builder.add_local(edit self, shape: Shape, local: u32) -> Shape {
   @items.push(Item { shape, variable_count: 1 })
-  @variables.push(binder)
+  @variables.push(local)
   shape
 }
 
@@ -79,7 +78,7 @@ fn Builder.add_list(
   edit shapes: ShapeTable,
   kind: Kind,
   tree: Syntax,
-  roles: [Role],
+  locals: [Local],
   list: Int,
 ) -> Shape {
   var first_item = @items.size, first_variable = @variables.size
@@ -104,7 +103,7 @@ fn Builder.add_list(
   shape = shapes.intern(kind, @key)
 
   // The variables that this form binds go no further.
-  @numbered.retain(binder => roles[binder] != :binder(u32(list)))
+  @numbered.retain(local => locals[local].form != list)
   @items.truncate(first_item)
   @items.push(Item { shape, variable_count: u32(@numbered.size) })
   @variables.truncate(first_variable)
@@ -117,7 +116,7 @@ fn Builder.add_list(
 fn put_numbers(edit key: List<u8>, used: [u32], numbered: [u32]) {
   var at = 0
   while at < used.size {
-    first = numbered.partition_point(binder => binder < used[at])
+    first = numbered.partition_point(local => local < used[at])
     var length = 1
     while at + length < used.size and used[at + length] == numbered[first + length] { length += 1 }
     leb128.put(edit key, u64(length))

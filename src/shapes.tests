@@ -67,6 +67,13 @@ test "a fragment has one shape whatever else is in scope" {
   )
 }
 
+test "a fragment has one shape whether a helper that it uses is defined above or below it" {
+  fragment = each("«(lambda (x) (g x))»", "(lambda (x) «(g x)»)")
+  below = each("(let () (define f {fragment}) (define g 1) f)", "(letrec ((f {fragment}) (g 1)) f)")
+  expect match_up("(let () (define g 1) (define f {fragment}) f)", below)
+  expect not match_up("(lambda (g x) «(x g)»)", below)
+}
+
 test "a fragment keeps the order and the identity of the variables from outside it" {
   expect not match_up("(lambda (a b) «(- b a)»)", "(lambda (a b) «(- a b)»)")
   expect not match_up("(lambda (a b) «(- a a)»)", "(lambda (a b) «(- a b)»)")
