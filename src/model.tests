@@ -24,7 +24,7 @@ type Writer { rng: Rng, words: List<Word> = [], variables: List<Variable> = [] }
 
 pub fn program(seed: Int, depth: Int) -> Program {
   var writer = Writer { rng: random.new(seed) }
-  writer.expression([], depth)
+  for _ in 0..1 + writer.rng.below(3) { writer.top_level_form(depth) }
   (text, starts, ends) = writer.lay_out()
   last_word = writer.words.size - 1
   var parts: List<Part> = [
@@ -51,9 +51,11 @@ fn Writer.open(edit self, keyword: Str) {
   @put(keyword)
 }
 
-fn Writer.put_binder(edit self, id: Int) {
-  @words.push(Word { text: @variables[id].name, tag: "binds:", variable: id })
+fn Writer.binder(self, id: Int) -> Word {
+  Word { text: @variables[id].name, tag: "binds:", variable: id }
 }
+
+fn Writer.put_binder(edit self, id: Int) { @words.push(@binder(id)) }
 
 fn Writer.new_variables(edit self, form: Int, at_most: Int) -> List<Int> {
   count = @rng.below(at_most + 1)
@@ -64,6 +66,29 @@ fn Writer.new_variables(edit self, form: Int, at_most: Int) -> List<Int> {
   }
 
   ids
+}
+
+fn Writer.top_level_form(edit self, depth: Int) {
+  if @rng.chance(0.4) { return @expression([], depth) }
+  @definition(Word { text: names[@rng.below(names.size)] }, [], depth - 1)
+}
+
+fn Writer.definition(edit self, name: Word, scope: List<Int>, depth: Int) {
+  form = @words.size
+  @open("define")
+  if @rng.chance(0.3) {
+    @words.push(name)
+    @expression(scope, depth)
+  } else {
+    parameters = @new_variables(form, 2)
+    @put("(")
+    @words.push(name)
+    for id in parameters { @put_binder(id) }
+    @put(")")
+    @body(form, scope + parameters, depth)
+  }
+
+  @put(")")
 }
 
 fn Writer.expression(edit self, scope: List<Int>, depth: Int) {
@@ -128,14 +153,8 @@ fn Writer.let_form(edit self, keyword: Str, scope: List<Int>, depth: Int) {
 fn Writer.body(edit self, form: Int, scope: List<Int>, depth: Int) {
   defined = @new_variables(form, if @rng.chance(0.3) { 2 } else { 0 })
   for id in defined {
-    parameters = @new_variables(@words.size, 2)
-    @open("define")
-    if parameters.size > 0 { @put("(") }
-    @put_binder(id)
-    for parameter in parameters { @put_binder(parameter) }
-    if parameters.size > 0 { @put(")") }
-    @expression(scope + defined + parameters, depth)
-    @put(")")
+    @definition(@binder(id), scope + defined, depth)
+    if @rng.chance(0.2) { @expression(scope + defined, depth) }
   }
 
   @expression(scope + defined, depth)
@@ -196,4 +215,10 @@ fn Writer.meaning(self, first: Int, last: Int) -> Text {
   }
 
   meaning
+}
+
+test "many programs begin with a top-level definition, and many have several forms" {
+  programs = List.filled_by(100, seed => program(seed, 2))
+  expect programs.count(one => one.renamed.starts_with("( define ")) > 40
+  expect programs.count(one => one.parts[0].span != one.parts[1].span) > 40
 }
