@@ -11,13 +11,16 @@ pub data Program { text: Text, renamed: Text, parts: List<Part> }
 
 // With so few names, they often hide each other, and are often global too.
 const names: List<Text> = ["a", "b", "λ"]
+const keywords: List<Text> = ["quote", "cond", "lambda", "define", "let", "let*", "letrec"]
 const literals: List<Text> = ["1", "\"(;\n\""]
 const gaps: List<Text> = [" ", " ", "\t", "\n", "\r\n  ", "\r", " ; é (\"\n\n"]
 
-type Word { text: Text, tag: Text = "", variable: Int? = none }
+// `scope` has the locals that could hide this word, if they had its name.
+type Word { text: Text, tag: Text = "", variable: Int? = none, scope: List<Int> = [] }
 
-// `form` is the index of the word that opens the form which binds it.
-type Variable { name: Text, form: Int }
+// `form` is the index of the word that opens the form which binds it. The names in one `batch` have
+// to differ.
+type Variable { name: Text, form: Int, batch: Int, can_be_define: Bool = true }
 
 // A scope is a list of indexes into `variables`, with the innermost last.
 type Writer { rng: Rng, words: List<Word> = [], variables: List<Variable> = [] }
@@ -25,6 +28,7 @@ type Writer { rng: Rng, words: List<Word> = [], variables: List<Variable> = [] }
 pub fn program(seed: Int, depth: Int) -> Program {
   var writer = Writer { rng: random.new(seed) }
   for _ in 0..1 + writer.rng.below(3) { writer.top_level_form(depth) }
+  writer.name_locals_as_keywords()
   (text, starts, ends) = writer.lay_out()
   last_word = writer.words.size - 1
   var parts: List<Part> = [
@@ -46,9 +50,9 @@ pub fn program(seed: Int, depth: Int) -> Program {
 
 fn Writer.put(edit self, text: Str, tag: Str = "") { @words.push(Word { text, tag }) }
 
-fn Writer.open(edit self, keyword: Str) {
+fn Writer.open(edit self, keyword: Str, scope: List<Int>) {
   @put("(")
-  @put(keyword)
+  @words.push(Word { text: keyword, scope })
 }
 
 fn Writer.binder(self, id: Int) -> Word {
@@ -59,10 +63,11 @@ fn Writer.put_binder(edit self, id: Int) { @words.push(@binder(id)) }
 
 fn Writer.new_variables(edit self, form: Int, at_most: Int) -> List<Int> {
   count = @rng.below(at_most + 1)
+  batch = @variables.size
   var ids = List<Int>()
   for name in @rng.sample(names, count) {
     ids.push(@variables.size)
-    @variables.push(Variable { name, form })
+    @variables.push(Variable { name, form, batch })
   }
 
   ids
@@ -70,12 +75,14 @@ fn Writer.new_variables(edit self, form: Int, at_most: Int) -> List<Int> {
 
 fn Writer.top_level_form(edit self, depth: Int) {
   if @rng.chance(0.4) { return @expression([], depth) }
-  @definition(Word { text: names[@rng.below(names.size)] }, [], depth - 1)
+  @definition(Word { text: names[@rng.below(names.size)] }, [], [], depth - 1)
 }
 
-fn Writer.definition(edit self, name: Word, scope: List<Int>, depth: Int) {
+// `siblings` are the locals that its body defines, which can't hide its keyword.
+fn Writer.definition(edit self, name: Word, outside: List<Int>, siblings: List<Int>, depth: Int) {
   form = @words.size
-  @open("define")
+  scope = outside + siblings
+  @open("define", outside)
   if @rng.chance(0.3) {
     @words.push(name)
     @expression(scope, depth)
@@ -98,21 +105,21 @@ fn Writer.expression(edit self, scope: List<Int>, depth: Int) {
     0 | 1 => {
       name = names[@rng.below(names.size)]
       variable: Int? = scope.last_where(id => @variables[id].name == name)
-      return @words.push(Word { text: name, variable })
+      return @words.push(Word { text: name, variable, scope })
     }
     2 => {
-      @open("quote")
+      @open("quote", scope)
       @put(names[@rng.below(names.size)], "quoted:")
     }
     3 => {
-      @open("cond")
+      @open("cond", scope)
       @put("(", "clause:")
       for _ in 0..2 { @expression(scope, depth - 1) }
       @put(")")
     }
     4 | 5 => {
       parameters = @new_variables(form, 3)
-      @open("lambda")
+      @open("lambda", scope)
       @put("(")
       for id in parameters { @put_binder(id) }
       @put(")")
@@ -134,7 +141,7 @@ fn Writer.let_form(edit self, keyword: Str, scope: List<Int>, depth: Int) {
   form = @words.size
   loop_name = @new_variables(form, if keyword == "let" { 1 } else { 0 })
   bound = @new_variables(form, 2)
-  @open(keyword)
+  @open(keyword, scope)
   for id in loop_name { @put_binder(id) }
   @put("(")
   var value_scope = if keyword == "letrec" { scope + bound } else { copy scope }
@@ -153,11 +160,41 @@ fn Writer.let_form(edit self, keyword: Str, scope: List<Int>, depth: Int) {
 fn Writer.body(edit self, form: Int, scope: List<Int>, depth: Int) {
   defined = @new_variables(form, if @rng.chance(0.3) { 2 } else { 0 })
   for id in defined {
-    @definition(@binder(id), scope + defined, depth)
-    if @rng.chance(0.2) { @expression(scope + defined, depth) }
+    @definition(@binder(id), scope, defined, depth)
+    if @rng.chance(0.8) { continue }
+
+    // Between definitions, a call of one that's named `define` could be read as another.
+    head = @words.size + 1
+    @expression(scope + defined, depth)
+    if @words.get(head)?.variable is some(called) and defined.has(called) {
+      @variables[called].can_be_define = false
+    }
   }
 
   @expression(scope + defined, depth)
+}
+
+// Renames about half of the locals, wherever that leaves every word meaning what it did.
+fn Writer.name_locals_as_keywords(edit self) {
+  for id in 0..@variables.size {
+    name = keywords[@rng.below(keywords.size)]
+    if @rng.chance(0.5) or not @can_rename(id, name) { continue }
+    @variables[id].name = name
+    for edit word in @words {
+      if word.variable == id { word.text = name }
+    }
+  }
+}
+
+fn Writer.can_rename(self, id: Int, name: Str) -> Bool {
+  variable = @variables[id]
+  if name == "define" and not variable.can_be_define { return false }
+  if @variables.any(other => other.batch == variable.batch and other.name == name) { return false }
+  @words.all(word => {
+    if word.scope.is_empty() or (word.variable != id and word.text != name) { return true }
+    found: Int? = word.scope.last_where(other => other == id or @variables[other].name == name)
+    found == word.variable
+  })
 }
 
 // Returns the text, and the LINE:COLUMN of each word's first character and of its last.
@@ -221,4 +258,19 @@ test "many programs begin with a top-level definition, and many have several for
   programs = List.filled_by(100, seed => program(seed, 2))
   expect programs.count(one => one.renamed.starts_with("( define ")) > 40
   expect programs.count(one => one.parts[0].span != one.parts[1].span) > 40
+}
+
+test "each keyword is sometimes the name of a local that's called" {
+  var called = Set<Text>()
+  for seed in 0..300 {
+    var writer = Writer { rng: random.new(seed) }
+    writer.top_level_form(3)
+    writer.name_locals_as_keywords()
+    for at, word in writer.words {
+      is_use = word.variable is not none and word.tag == ""
+      if is_use and writer.words[at - 1].text == "(" { called.add(word.text) }
+    }
+  }
+
+  expect keywords.all(keyword => called.has(keyword))
 }
