@@ -35,6 +35,7 @@
 - Locals count as bound in the order that they come into scope. So the names of a body's definitions or
   a `letrec` come before all that's bound inside it, even if they're written further down.
 - A remark on a call isn't copied to quoted names, a binding or a `cond` clause that looks like it.
+- A remark that's placed on a quote mark is about the whole quotation.
 - A remark can't be about a local variable by itself, since that would match every other one.
 - A remark's file has to be among the submissions. Its name may leave out leading folders, if only one
   submission fits. The location ends at the line's first `: `.

@@ -200,14 +200,35 @@ fn Writer.can_rename(self, id: Int, name: Str) -> Bool {
 // Returns the text, and the LINE:COLUMN of each word's first character and of its last.
 fn Writer.lay_out(edit self) -> (Text, List<Text>, List<Text>) {
   var text = "", starts = List<Text>(), ends = List<Text>()
-  for word in @words {
-    text.add(gaps[@rng.below(gaps.size)])
-    starts.push(place_of_last_character(text + "?"))
-    text.add(word.text)
+  for spelling in @spellings() {
+    can_touch = is_punctuation(text.bytes.last()) or is_punctuation(spelling.get(0))
+    has_gap = not spelling.is_empty() and (not can_touch or @rng.chance(0.6))
+    if has_gap { text.add(gaps[@rng.below(gaps.size)]) }
+    starts.push(place_of_last_character(text + if spelling.is_empty() { "" } else { "?" }))
+    text.add(spelling)
     ends.push(place_of_last_character(text))
   }
 
   (text, starts, ends)
+}
+
+fn is_punctuation(byte: u8?) -> Bool { byte is some('(' | ')' | '[' | ']' | '\'' | '"') }
+
+// Chooses how each word is written. A quote mark stands for three words, so two of them are empty.
+fn Writer.spellings(edit self) -> List<Text> {
+  var spellings = @words.map(word => "{word.text}")
+  for first, word in @words {
+    if word.text != "(" or @rng.chance(0.6) { continue }
+    head = @words[first + 1]
+    last = @last_word_of(first)
+    if head.text == "quote" and head.variable is none {
+      (spellings[first], spellings[first + 1], spellings[last]) = ("'", "", "")
+    } else {
+      (spellings[first], spellings[last]) = ("[", "]")
+    }
+  }
+
+  spellings
 }
 
 fn place_of_last_character(text: Str) -> Text {

@@ -55,8 +55,12 @@ test "a remark is copied to just the places that the model gives" (seed: u32, ch
   for student, program in programs { class.add("s{student}", program.text) }
 
   parts = programs[0].parts[1..]
-  chosen = parts[Int(choice) % parts.size]
-  line = "s0:{chosen.span.cut('-').0}: why?"
+  start = parts[Int(choice) % parts.size].span.cut('-').0
+  line = "s0:{start}: why?"
+
+  // A quotation and its quote mark start at one place, which stands for the quotation.
+  chosen =
+    parts.first_where(part => part.span.starts_with("{start}-")) else panic("it starts there")
   if chosen.meaning is "outer0 " | "binds:outer0 " {
     expect copies(class, line) fails Problem.lone_variable
     return
