@@ -1,5 +1,6 @@
 // These tests run the real main on a simulated machine.
 import server/scenarios { CommandResult, run_command, write_file }
+import ./model
 
 fn with_tool(scene: fn()) {
   scenarios.run(
@@ -122,5 +123,74 @@ test "it needs a command and a file" with scenarios {
     expect run_command("").exit_code == 2
     expect run_command("groups").exit_code == 2
     expect run_command("--help").stdout.contains("usage")
+  })
+}
+
+// With so few approaches and students, groups often tie and files are often named twice.
+type Approach = u8 where it < 3
+type Work = original(Approach) | renamed(Approach) | broken(Approach) | missing
+type Student = u8 where it < 6
+type Roll = List<Student> where 1 <= it.size <= 10
+
+data Accepted { name: Text, approach: Approach }
+
+// Writes the students' files, and returns those that should be read and the names of the rest.
+fn hand_in(
+  programs: [model.Program],
+  works: [Work],
+  roll: [Student],
+) -> (List<Accepted>, List<Text>) {
+  var accepted = List<Accepted>(), left_out = List<Text>()
+  for student in roll {
+    name = "s{student}"
+    match works[student] {
+      :original(approach) => {
+        write_file(name, programs[approach].text)
+        accepted.push_unique(Accepted { name, approach })
+      }
+      :renamed(approach) => {
+        write_file(name, programs[approach].renamed)
+        accepted.push_unique(Accepted { name, approach })
+      }
+      :broken(approach) => {
+        write_file(name, "{programs[approach].text} (lambda)")
+        left_out.push_unique(name)
+      }
+      :missing => left_out.push_unique(name)
+    }
+  }
+
+  (accepted, left_out)
+}
+
+test "everyone is printed in the group that the model gives, or reported" (
+  seed: u32,
+  works: [Work; 6],
+  roll: Roll,
+) with scenarios {
+  programs = List.filled_by(3, approach => model.program(Int(seed) * 3 + approach, 2))
+  with_tool(() => {
+    (accepted, left_out) = hand_in(programs, works, roll)
+    var groups = Map<Text, List<Text>>()
+    for one in accepted {
+      groups.get_or_insert(programs[one.approach].parts[0].meaning, []).push(one.name)
+    }
+
+    var expected = List<Text>()
+    for size in reverse 1..7 {
+      for _, names in groups {
+        if names.size != size { continue }
+        heading = "Group {expected.size + 1}: {size.with_noun("submission", "submissions")}"
+        expected.push("\n{heading}\n  {names.join("\n  ")}\n")
+      }
+    }
+
+    result = run_command("groups {roll.map(student => "s{student}").join(" ")}")
+    expect result.stdout
+      == "{accepted.size.with_noun("submission", "submissions")} in "
+        + "{groups.size.with_noun("group", "groups")}\n{expected.join("")}"
+    expect result.exit_code == if left_out.is_empty() { 0 } else { 1 }
+    expect result.stderr.lines().map(line => "{line.trim_prefix("shapes: left out ").cut(':').0}")
+      == left_out
   })
 }
