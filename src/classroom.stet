@@ -21,6 +21,14 @@ pub fn Classroom.add(edit self, name: Str, text: [u8]) {
   // A submission that's refused leaves the others as they were.
   claim if fails { @submissions == old @submissions }
 
+  // So does one that's accepted, which is added after them with its own name and text.
+  claim if succeeds {
+    @submissions.last() is some(added)
+      and @submissions == old @submissions + [added]
+      and added.name == name
+      and added.text == text
+  }
+
   fragments = shapes.intern_program(edit @shapes, text)
   @submissions.push(Submission { name, text, fragments })
 }
@@ -32,8 +40,29 @@ pub fn Classroom.is_lone_variable(self, shape: Shape) -> Bool {
 // Returns the indexes of each group's submissions. The largest group is first, and ties stay in the
 // order that they were added.
 pub fn Classroom.groups(self) -> List<List<Size>> {
+  // Everyone is listed exactly once, and nobody else is.
+  claim every index in 0..@submissions.size { result.sum(group => group.count_of(index)) == 1 }
+  claim every group in result {
+    group.size > 0 and every member in group { member < @submissions.size }
+  }
+
+  // A group has everyone with its shape, and nobody with another.
+  claim every group in result {
+    every index, submission in @submissions {
+      group.has(index) == (submission.shape() == @submissions[group[0]].shape())
+    }
+  }
+
+  // Members are in the order that they were added, and no group follows a smaller one.
+  claim every group in result { is_rising(group) }
+  claim every at in 1..result.size { result[at - 1].size >= result[at].size }
+
   members = members_by_shape(@submissions.map(submission => submission.shape()))
   members.values().sorted_by(group => -group.size)
+}
+
+spec fn is_rising(group: [Size]) -> Bool {
+  every at in 1..group.size { group[at - 1] < group[at] }
 }
 
 fn members_by_shape(programs: [Shape]) -> Map<Shape, List<Size>> {
@@ -43,7 +72,17 @@ fn members_by_shape(programs: [Shape]) -> Map<Shape, List<Size>> {
     every index in group { index < programs.size and programs[index] == shape }
   }
 
+  claim every index in 0..programs.size { result.values().sum(group => group.count_of(index)) == 1 }
+  claim every _, group in result { group.size > 0 and is_rising(group) }
+
   var members = Map<Shape, List<Size>>()
-  for index, shape in programs { members.get_or_insert(shape, []).push(index) }
+  for index, shape in programs {
+    invariant every other in 0..programs.size {
+      members.values().sum(group => group.count_of(other)) == if other < index { 1 } else { 0 }
+    }
+
+    members.get_or_insert(shape, []).push(index)
+  }
+
   members
 }

@@ -47,6 +47,12 @@ fn read_submissions(files: [cli.File]) -> (Classroom, u8) {
 }
 
 fn print_groups(files: [cli.File]) -> u8 {
+  claim if succeeds {
+    any read_submissions(_) returned outcome {
+      io.printed() == report.groups(outcome.0).bytes and result == outcome.1
+    }
+  }
+
   (class, exit_code) = read_submissions(files)
   io.with_stdout(print => print(report.groups(class)))
   exit_code

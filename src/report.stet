@@ -7,17 +7,43 @@ import ./remarks { Remarks }
 import ./syntax { SyntaxError }
 
 pub fn groups(class: Classroom) -> Text {
+  // Each group has a heading and then a line for each member, and there's nothing else but the
+  // totals.
+  claim result
+    == totals(class.submissions.size, class.groups().size) + listing(class, class.groups())
+
   found = class.groups()
-  var report = "{count_submissions(class.submissions.size)} in "
-  report.add("{found.size.with_noun("group", "groups")}\n")
+  var report = totals(class.submissions.size, found.size)
   for number, members in found {
-    report.add("\nGroup {number + 1}: {count_submissions(members.size)}\n")
-    for member in members {
-      report.add("  {replace_control_chars(class.submissions[member].name)}\n")
+    invariant report == totals(class.submissions.size, found.size) + listing(class, found[..number])
+
+    report.add(heading(number + 1, members.size))
+    spec before = report
+    for at, member in members {
+      invariant report == before + members[..at].flat_map(one => member_line(class, one).bytes)
+
+      report.add(member_line(class, member))
     }
   }
 
   report
+}
+
+spec fn listing(class: Classroom, found: [List<Size>]) -> [u8] {
+  members = found.last() else return []
+  listing(class, found[..found.size - 1])
+    + heading(found.size, members.size).bytes
+    + members.flat_map(one => member_line(class, one).bytes)
+}
+
+fn totals(submissions: Int, groups: Int) -> Text {
+  "{count_submissions(submissions)} in {groups.with_noun("group", "groups")}\n"
+}
+
+fn heading(number: Int, members: Int) -> Text { "\nGroup {number}: {count_submissions(members)}\n" }
+
+fn member_line(class: Classroom, member: Size) -> Text {
+  "  {replace_control_chars(class.submissions[member].name)}\n"
 }
 
 fn count_submissions(count: Int) -> Text { count.with_noun("submission", "submissions") }
