@@ -26,24 +26,47 @@ fn warn(message: Str) { Log.line("shapes: {system.unquoted_line(message)}") }
 
 // Returns the submissions that could be read, and the exit code. The others are reported.
 fn read_submissions(files: [cli.File]) -> (Classroom, u8) {
-  var class = Classroom.new(), names = Set<Text>()
+  // A file is never left out unless the exit code says so, and no name counts twice.
+  claim every file in files { has_name(result.0, file.text()) or result.1 == some_left_out }
+  claim result.0.submissions.all_distinct(one => one.name)
+
+  // Every file that it tries to read ends as a submission or as a warning.
+  claim if succeeds {
+    io.read.calls.size == result.0.submissions.size + warn.calls.size
+  }
+
+  // A submission's text is all that was just read, apart from a byte-order mark.
+  claim before Classroom.add(_, _, text) {
+    last io.read returned contents
+      and (contents == text or contents == byte_order_mark.bytes + text)
+  }
+
+  var class = Classroom.new(), names = Set<Text>(), exit_code: u8 = 0
   for file in files {
+    invariant every name in names { has_name(class, name) or exit_code == some_left_out }
+    invariant io.read.calls.size == class.submissions.size + warn.calls.size
+
     if names.has(file.text()) { continue }
     names.add(file.text())
 
     contents = io.read(file.path(), max_bytes: syntax.max_text_bytes) catch error {
       warn("left out {error.unquoted()}")
+      exit_code = some_left_out
       continue
     }
 
     text = contents.strip_prefix(byte_order_mark) else contents
     class.add(file.text(), text) catch error {
       warn("left out {report.syntax_error(file.text(), text, error)}")
+      exit_code = some_left_out
     }
   }
 
-  exit_code = if class.submissions.size == names.size { 0 } else { some_left_out }
   (class, exit_code)
+}
+
+spec fn has_name(class: Classroom, name: Str) -> Bool {
+  any one in class.submissions { one.name == name }
 }
 
 fn print_groups(files: [cli.File]) -> u8 {
