@@ -27,10 +27,63 @@ const empty_slot = Slot { hash: 0, entry: no_entry }
 const initial_slots = 16
 const golden_ratio: u64 = 0x9e37_79b9_7f4a_7c15
 
-// Open addressing, with linear probing. The number of slots is a power of two, and at least half of
-// them are empty.
+// Open addressing, with linear probing.
 pub type ShapeTable { keys: List<u8>, entries: List<Entry>, slots: List<Slot>, hash_factor: u64 }
   claim every entry in @entries { entry.start <= entry.end <= @keys.size }
+  // No tree is stored twice.
+  claim every number, entry in @entries {
+    every earlier in 0..number {
+      @entries[earlier].kind != entry.kind
+        or key_of(@entries[earlier], @keys) != key_of(entry, @keys)
+    }
+  }
+  // At least half of the slots are empty, so a search ends.
+  claim full_count(@slots) == @entries.size <= @slots.size / 2
+  // Every tree has a slot, which a search for its hash will reach.
+  claim is_searchable(@slots) and @entries.size <= no_entry
+  claim every number, entry in @entries {
+    any slot in @slots {
+      slot.entry == number and slot.hash == hash_of(entry.kind, key_of(entry, @keys), @hash_factor)
+    }
+  }
+
+spec fn key_of(entry: Entry, keys: [u8]) -> [u8] {
+  if entry.start <= entry.end <= keys.size { keys[entry.start..entry.end] } else { [] }
+}
+
+// There's no empty slot between a full one and the place where a search for it starts.
+spec fn is_searchable(slots: [Slot]) -> Bool {
+  is_power_of_two(slots.size) and every at, slot in slots {
+    slot.entry == no_entry or is_full_between(slots, home(slot.hash, slots.size), at)
+  }
+}
+
+spec fn full_count(slots: [Slot]) -> Int { slots.count(slot => slot.entry != no_entry) }
+
+// How far a search from `at` would have to go to reach the lowest empty slot.
+spec fn steps_left(slots: [Slot], at: Int) -> Int {
+  empty = slots.find_where(slot => slot.entry == no_entry) else 0
+  if at <= empty { empty - at } else { empty + slots.size - at }
+}
+
+spec fn is_power_of_two(size: Int) -> Bool { 0 < size <= 1 << 56 and size & (size - 1) == 0 }
+
+spec fn home(hash: u32, slot_count: Int) -> Int {
+  require is_power_of_two(slot_count)
+
+  Int(hash) & (slot_count - 1)
+}
+
+spec fn is_full_between(slots: [Slot], from: Int, to: Int) -> Bool {
+  every at, slot in slots {
+    if is_between(from, at, to) { slot.entry != no_entry }
+  }
+}
+
+// The range from..to wraps around at the end of the slots.
+spec fn is_between(from: Int, at: Int, to: Int) -> Bool {
+  if from <= to { from <= at < to } else { at >= from or at < to }
+}
 
 // A `hash_factor` of 0 makes every hash collide, which is slow but changes no answer.
 pub fn ShapeTable.new(hash_factor: u64 = golden_ratio) -> ShapeTable {
@@ -41,7 +94,7 @@ pub fn ShapeTable.kind_of(self, shape: Shape) -> Kind { @entries[Int(shape)].kin
 
 spec fn ShapeTable.key_at(self, number: Int) -> [u8] {
   entry = @entries.get(number) else return []
-  @keys[entry.start..entry.end]
+  key_of(entry, @keys)
 }
 
 // Returns the tree's number, and stores the tree if it's new.
@@ -61,35 +114,91 @@ pub fn ShapeTable.intern(edit self, kind: Kind, key: [u8]) -> Shape {
     if entry.kind != kind or (old self).key_at(number) != key { Int(result) != number }
   }
 
+  // A tree that's already stored gets its old number, and nothing changes. Any other gets the next.
+  claim every number, entry in old @entries {
+    if entry.kind == kind and (old self).key_at(number) == key { Int(result) == number }
+  }
+
+  claim if Int(result) < old @entries.size {
+    self == old self
+  } else {
+    @entries.size == old @entries.size + 1
+  }
+
+  claim terminates
+
   hash = hash_of(kind, key, @hash_factor)
   mask = @slots.size - 1
   var at = Int(hash) & mask
   while @slots[at].entry != no_entry {
+    invariant 0 <= at < @slots.size and is_full_between(@slots, home(hash, @slots.size), at)
+    invariant every other, passed in @slots {
+      if is_between(home(hash, @slots.size), other, at)
+          and passed.hash == hash
+          and @entries.get(passed.entry) is some(held) {
+        held.kind != kind or key_of(held, @keys) != key
+      }
+    }
+
+    decreases steps_left(@slots, at)
+
     slot = @slots[at]
     if slot.hash == hash {
       entry = @entries[slot.entry]
       if entry.kind == kind and @keys[entry.start..entry.end] == key { return Shape(slot.entry) }
     }
 
-    at = (at + 1) & mask
+    at = next_slot(at, @slots.size)
   }
 
+  prove every entry in @entries { entry.kind != kind or key_of(entry, @keys) != key }
+
   added = u32(@entries.size)
+  if added == no_entry { panic("the table has run out of numbers") }
   start = u32(@keys.size)
   @keys.extend(key)
   @entries.push(Entry { kind, start, end: u32(@keys.size) })
+  prove every number, entry in old @entries {
+    key_of(@entries[number], @keys) == key_of(entry, old @keys)
+  }
+
+  prove key_of(@entries[added], @keys) == key
   @slots[at] = Slot { hash, entry: added }
+  prove is_searchable(@slots)
   if @entries.size > @slots.size / 2 { @slots = doubled(@slots) }
   Shape(added)
 }
 
+inline fn next_slot(at: Int, slot_count: Size) -> Int {
+  proved require is_power_of_two(slot_count) and 0 <= at < slot_count
+  claim result == if at + 1 < slot_count { at + 1 } else { 0 }
+
+  (at + 1) & (slot_count - 1)
+}
+
 fn doubled(slots: [Slot]) -> List<Slot> {
+  proved require is_power_of_two(slots.size)
+  claim is_searchable(result)
+  claim result.size == 2 * slots.size and full_count(result) == full_count(slots)
+  claim every slot in slots { slot.entry == no_entry or result.has(slot) }
+
   var larger = List.filled(2 * slots.size, empty_slot)
   mask = larger.size - 1
-  for slot in slots {
+  for done, slot in slots {
+    invariant is_searchable(larger) and full_count(larger) == full_count(slots[..done])
+    invariant every moved in slots[..done] { moved.entry == no_entry or larger.has(moved) }
+
     if slot.entry == no_entry { continue }
+    prove full_count(larger) < larger.size
+    prove larger.any(other => other.entry == no_entry)
     var at = Int(slot.hash) & mask
-    while larger[at].entry != no_entry { at = (at + 1) & mask }
+    while larger[at].entry != no_entry {
+      invariant 0 <= at < larger.size and is_full_between(larger, home(slot.hash, larger.size), at)
+      decreases steps_left(larger, at)
+
+      at = next_slot(at, larger.size)
+    }
+
     larger[at] = slot
   }
 
@@ -98,6 +207,9 @@ fn doubled(slots: [Slot]) -> List<Slot> {
 
 // Takes the key eight bytes at a time. Most keys need only one or two multiplications.
 fn hash_of(kind: Kind, key: [u8], factor: u64) -> u32 {
+  claim never panics
+  claim terminates
+
   var state = (u64(key.size) *% 8 +% u64(Int(kind))) *% factor, at = 0
   while key.size - at > 8 {
     state = folded_product(state ^ key.load_le64(at), factor)
