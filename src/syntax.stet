@@ -1,5 +1,6 @@
 // Reads a program's text into one flat list of nodes, in the order that they begin. Nothing here or
 // in the later passes is recursive, so brackets can nest to any depth.
+import ./notation { next_code }
 
 // A byte makes at most two nodes, so this keeps every offset and node index within a u32.
 pub const max_text_bytes = (1 << 31) - 1
@@ -118,7 +119,7 @@ fn Reader.read_token(edit self, start: Size) -> Size {
       @add(:literal, start, end)
     }
     else => {
-      end = start + @text[start..].find_in_or_end(word_ends)
+      end = end_of_word(@text, start)
       token = classify(@text[start..end])
         else fail SyntaxError { mistake: :not_in_language, offset: start }
       @add(token, start, end)
@@ -158,17 +159,45 @@ fn Reader.close_bracket(edit self, opener: u8, offset: Size) {
 }
 
 fn skip_blanks_and_comments(text: [u8], from: Size) -> Size {
-  var at = text.skip(from, blanks)
+  claim result == next_code(text, from) and result <= text.size
+
+  var at = skip_blanks(text, from)
   while text.get(at) == ';' {
-    at = text.skip(at + text[at..].find_in_or_end(line_ends), blanks)
+    invariant next_code(text, at) == next_code(text, from)
+
+    line_end = at + text[at..].find_in_or_end(line_ends)
+    prove every i in at..line_end + 1 { notation.line_end(text, i) == notation.line_end(text, at) }
+    at = skip_blanks(text, line_end)
   }
 
   at
 }
 
+inline fn skip_blanks(text: [u8], from: Size) -> Size {
+  claim next_code(text, result) == next_code(text, from)
+
+  end = text.skip(from, blanks)
+  prove every i in from..end + 1 { next_code(text, i) == next_code(text, from) }
+  end
+}
+
+inline fn end_of_word(text: [u8], start: Size) -> Size {
+  claim result == notation.word_end(text, start)
+
+  end = start + text[start..].find_in_or_end(word_ends)
+  prove every i in start..end + 1 { notation.word_end(text, i) == notation.word_end(text, start) }
+  end
+}
+
 fn end_of_string(text: [u8], start: Size) -> Size {
+  claim if succeeds {
+    result == notation.string_end(text, start + 1) and text.get(result - 1) == '"'
+  }
+
   var at = start + 1
   while at < text.size {
+    invariant notation.string_end(text, at) == notation.string_end(text, start + 1)
+
     if text[at] == '"' { return at + 1 }
     at += if text[at] == '\\' { 2 } else { 1 }
   }
