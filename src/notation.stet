@@ -1,6 +1,70 @@
 // Where the fragments of a text are, as a plain recursive reader would find them. Only claims use
 // this, and it has to share no code with src/syntax.stet, which is proved against it.
 
+pub spec data Span { start: Int, end: Int }
+
+// The whole program, without the comments around it, and then every item in the order that it
+// begins.
+pub spec fn spans(text: [u8]) -> [Span] {
+  [Span { start: next_code(text, 0), end: code_end(text, 0) }] + spans_from(text, 0)
+}
+
+pub spec fn spans_from(text: [u8], from: Int) -> [Span] {
+  decreases text.size - from
+
+  start = next_code(text, from)
+  if not 0 <= start < text.size { return [] }
+  spans_at(text, start) + spans_from(text, token_end(text, start))
+}
+
+// A quote mark begins a quotation, and is also that quotation's first item.
+pub spec fn spans_at(text: [u8], start: Int) -> [Span] {
+  item = Span { start, end: item_end(text, start) }
+  match text.get(start) {
+    some(')' | ']') => []
+    some('\'') => [item, Span { start, end: start + 1 }]
+    else => [item]
+  }
+}
+
+pub spec fn code_end(text: [u8], from: Int) -> Int {
+  decreases text.size - from
+
+  start = next_code(text, from)
+  if 0 <= start < text.size { code_end(text, token_end(text, start)) } else { from }
+}
+
+// Where the word, string, list or quotation that begins at `start` ends.
+pub spec fn item_end(text: [u8], start: Int) -> Int {
+  decreases (text.size - start, 0)
+  claim result > start
+
+  match text.get(start) {
+    some('(' | '[') => list_end(text, start + 1)
+    some('\'') => item_end(text, next_code(text, start + 1))
+    else => token_end(text, start)
+  }
+}
+
+// Passes over a list's remaining items and its closing bracket.
+pub spec fn list_end(text: [u8], from: Int) -> Int {
+  decreases (text.size - from, 1)
+  claim result > from
+
+  at = next_code(text, from)
+  if text.get(at) is none | some(')' | ']') { at + 1 } else { list_end(text, item_end(text, at)) }
+}
+
+pub spec fn token_end(text: [u8], start: Int) -> Int {
+  claim result > start
+
+  match text.get(start) {
+    some('(' | ')' | '[' | ']' | '\'') => start + 1
+    some('"') => string_end(text, start + 1)
+    else => word_end(text, start + 1)
+  }
+}
+
 pub spec fn string_end(text: [u8], at: Int) -> Int {
   decreases text.size - at
   claim result >= at
@@ -27,7 +91,7 @@ pub spec fn word_end(text: [u8], at: Int) -> Int {
 // Passes over blanks and comments.
 pub spec fn next_code(text: [u8], at: Int) -> Int {
   decreases text.size - at
-  claim result >= at
+  claim result >= at and text.get(result) is not some(' ' | '\t' | '\r' | '\n' | 0x0c | ';')
 
   match text.get(at) {
     some(' ' | '\t' | '\r' | '\n' | 0x0c) => next_code(text, at + 1)

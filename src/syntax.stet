@@ -1,6 +1,8 @@
 // Reads a program's text into one flat list of nodes, in the order that they begin. Nothing here or
 // in the later passes is recursive, so brackets can nest to any depth.
-import ./notation { next_code }
+import ./notation { Span, code_end, item_end, list_end, next_code, spans_from, token_end }
+
+part proofs/syntax
 
 // A byte makes at most two nodes, so this keeps every offset and node index within a u32.
 pub const max_text_bytes = (1 << 31) - 1
@@ -14,6 +16,8 @@ pub data Node { token: Token, start: u32, end: u32, after: u32 }
 pub const root = 0
 
 pub type Syntax { pub readonly text: [u8], pub readonly nodes: List<Node> }
+  // The nodes are the text's fragments, each with its own start and end.
+  claim @nodes.map(node => Span { start: node.start, end: node.end }) == notation.spans(@text)
 
 pub table Mistake  | message: Str {
   not_utf8         | "the text isn't UTF-8"
@@ -42,6 +46,7 @@ type Reader { text: [u8], nodes: List<Node>, open: List<u32> = [] }
 
 pub fn parse(text: [u8]) -> Syntax {
   require text.size <= max_text_bytes
+  claim if succeeds { result.text == text }
 
   if text.find_invalid_utf8() is some(offset) { fail SyntaxError { mistake: :not_utf8, offset } }
 
@@ -52,6 +57,12 @@ pub fn parse(text: [u8]) -> Syntax {
   start = at
   var end = at
   while at < text.size {
+    invariant reader.text == text and at == next_code(text, end)
+    invariant reader.is_read_to(end)
+    invariant final_spans(text, reader.nodes) + spans_from(text, end) == spans_from(text, 0)
+    invariant at == text.size or end <= text.size
+    invariant code_end(text, end) == code_end(text, 0)
+
     end = reader.read_token(at)
     at = skip_blanks_and_comments(text, end)
   }
@@ -101,6 +112,13 @@ pub inline fn Syntax.each_item<E>(self, list: Int, visit: fn(Int) fails E) {
 
 // Reads the token at `start`, and returns where it ends.
 fn Reader.read_token(edit self, start: Size) -> Size {
+  proved require @is_read_to(start) and next_code(@text, start) == start
+  claim @text == old @text
+  claim if succeeds { result == token_end(@text, start) and @is_read_to(result) }
+  claim if succeeds {
+    final_spans(@text, @nodes) == final_spans(@text, old @nodes) + notation.spans_at(@text, start)
+  }
+
   var end = start + 1
   match @text[start] {
     '(' | '[' => {
@@ -126,12 +144,32 @@ fn Reader.read_token(edit self, start: Size) -> Size {
     }
   }
 
-  // An item has just ended, and so has each quotation that was waiting for it.
-  while @open.last() is some(list) and @opener(list) == '\'' { @close_list(end) }
+  prove end == token_end(@text, start)
+  prove final_spans(@text, @nodes)
+    == final_spans(@text, old @nodes) + notation.spans_at(@text, start)
+  @close_quotations(end)
   end
 }
 
+// An item has just ended, and so has each quotation that was waiting for it.
+inline fn Reader.close_quotations(edit self, end: Size) {
+  proved require @is_sound() and @has_item_ending_at(end)
+  claim @is_read_to(end)
+  claim @text == old @text and final_spans(@text, @nodes) == final_spans(@text, old @nodes)
+
+  while @open.last() is some(list) and @opener(list) == '\'' {
+    invariant @is_sound() and @has_item_ending_at(end)
+    invariant @text == old @text and final_spans(@text, @nodes) == final_spans(@text, old @nodes)
+
+    @close_list(end)
+  }
+}
+
 fn Reader.add(edit self, token: Token, start: Size, end: Size) {
+  claim if old @nodes.size > 0 {
+    final_spans(@text, @nodes) == final_spans(@text, old @nodes) + [final_span(@text, token, start)]
+  }
+
   @nodes.push(Node { token, start: u32(start), end: u32(end), after: u32(@nodes.size + 1) })
 }
 
@@ -143,12 +181,21 @@ fn Reader.open_list(edit self, start: Size) {
 }
 
 fn Reader.close_list(edit self, end: Size) {
+  proved require @is_sound()
+  proved require @innermost_start() is some(start) and item_end(@text, start) == end
+  claim @is_sound() and @has_item_ending_at(end)
+  claim @text == old @text and final_spans(@text, @nodes) == final_spans(@text, old @nodes)
+
   list = @open.pop() else panic("the caller has looked at the list that it closes")
   @nodes[list].end = u32(end)
   @nodes[list].after = u32(@nodes.size)
 }
 
 fn Reader.close_bracket(edit self, opener: u8, offset: Size) {
+  proved require @is_read_to(offset) and @text.get(offset) is some(')' | ']')
+  claim if succeeds { @is_sound() and @has_item_ending_at(offset + 1) }
+  claim @text == old @text and final_spans(@text, @nodes) == final_spans(@text, old @nodes)
+
   list = @open.last() else fail SyntaxError { mistake: :unopened_bracket, offset }
   if @opener(list) == '\'' {
     fail SyntaxError { mistake: :nothing_quoted, offset: @nodes[list].start }
