@@ -8,6 +8,7 @@ pub type Submission {
   pub readonly text: List<u8>,
   pub readonly fragments: List<Fragment>,
 } where fragments.size > 0
+  claim shapes.are_fragments_of(@text, @fragments)
 
 pub fn Submission.shape(self) -> Shape { @fragments[0].shape }
 

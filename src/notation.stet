@@ -27,6 +27,11 @@ pub spec fn spans_at(text: [u8], start: Int) -> [Span] {
   }
 }
 
+// A fragment's last byte is never a line ending, so it's on the same line as the place after it.
+pub spec fn ends_with_code(text: [u8], end: Int) -> Bool {
+  text.get(end - 1) is some(last) and last is not '\r' | '\n'
+}
+
 pub spec fn code_end(text: [u8], from: Int) -> Int {
   decreases text.size - from
 

@@ -9,10 +9,13 @@ pub data Position { offset: Size = 0, line: Int = 1, column: Int = 1 }
 pub fn Position.moved_to(self, text: [u8], offset: Size) -> Position {
   require @offset <= offset <= text.size
   claim result.offset == offset
-  claim if @line == line_at(text, @offset) { result.line == line_at(text, offset) }
+  claim if @is_in(text) { result.is_in(text) }
 
   var line = @line, column = @column
   for at in @offset..offset {
+    invariant line == line_at(text, at) or not @is_in(text)
+    invariant column == characters(text, line_start(text, at), at) + 1 or not @is_in(text)
+
     byte = text[at]
     if byte == '\n' or (byte == '\r' and text.get(at + 1) != '\n') {
       line += 1
@@ -27,10 +30,39 @@ pub fn Position.moved_to(self, text: [u8], offset: Size) -> Position {
 
 fn starts_character(byte: u8) -> Bool { (byte & 0xc0) != 0x80 }
 
-// A line ends with LF, with CR LF, or with a CR by itself.
+pub spec fn Position.is_in(self, text: [u8]) -> Bool {
+  @line == line_at(text, @offset)
+    and @column == characters(text, line_start(text, @offset), @offset) + 1
+}
+
 pub spec fn line_at(text: [u8], offset: Int) -> Int {
   if not 0 < offset <= text.size { return 1 }
-  is_inside_crlf = text[offset - 1] == '\r' and offset < text.size and text[offset] == '\n'
-  starts_line = text[offset - 1] is '\n' | '\r' and not is_inside_crlf
-  line_at(text, offset - 1) + if starts_line { 1 } else { 0 }
+  line_at(text, offset - 1) + if starts_line(text, offset) { 1 } else { 0 }
+}
+
+pub spec fn line_start(text: [u8], offset: Int) -> Int {
+  claim 0 <= result <= max(offset, 0)
+
+  if offset <= 0 {
+    0
+  } else if starts_line(text, offset) {
+    offset
+  } else {
+    line_start(text, offset - 1)
+  }
+}
+
+// A line ends with LF, with CR LF, or with a CR by itself.
+spec fn starts_line(text: [u8], offset: Int) -> Bool {
+  is_inside_crlf = text.get(offset - 1) == '\r' and text.get(offset) == '\n'
+  text.get(offset - 1) is some('\n' | '\r') and not is_inside_crlf
+}
+
+// In UTF-8, each character has one byte that isn't from 0x80 to 0xbf.
+pub spec fn characters(text: [u8], from: Int, to: Int) -> Int {
+  if 0 <= from <= to <= text.size {
+    text[from..to].count(byte => byte is not 0x80..=0xbf)
+  } else {
+    0
+  }
 }

@@ -1,7 +1,7 @@
 // An instructor's remarks. Each is written about one place in one submission, and is kept under the
 // shape of the fragment that's there.
 import ./classroom { Classroom, Submission }
-import ./position { Position, line_at }
+import ./position { Position }
 import ./shape_table { Shape }
 import ./shapes { Fragment }
 
@@ -81,15 +81,22 @@ pub fn Remarks.occurrences_in(self, submission: Submission) -> List<Occurrence> 
     @by_shape.has(found.shape) and any fragment in submission.fragments { is_at(found, fragment) }
   }
 
-  // The lines are those of this student's own text.
+  // Each is found once, in order.
+  claim result.size == @marked(submission.fragments).size
+  claim every at, fragment in @marked(submission.fragments) { is_at(result[at], fragment) }
+
+  // The lines and columns are those of this student's own text.
   claim every found in result {
-    found.start.line == line_at(submission.text, found.start.offset)
-      and found.end.line == line_at(submission.text, found.end.offset)
+    found.start.is_in(submission.text) and found.end.is_in(submission.text)
   }
 
   var occurrences = List<Occurrence>(), start = Position {}
-  for fragment in submission.fragments {
-    invariant start.line == line_at(submission.text, start.offset)
+  for done, fragment in submission.fragments {
+    invariant start.is_in(submission.text)
+    invariant occurrences.size == @marked(submission.fragments[..done]).size
+    invariant every at, earlier in @marked(submission.fragments[..done]) {
+      is_at(occurrences[at], earlier)
+    }
 
     if not @by_shape.has(fragment.shape) { continue }
     start = start.moved_to(submission.text, fragment.start)
@@ -104,4 +111,8 @@ spec fn is_at(found: Occurrence, fragment: Fragment) -> Bool {
   found.shape == fragment.shape
     and found.start.offset == fragment.start
     and found.end.offset == fragment.end
+}
+
+pub spec fn Remarks.marked(self, fragments: [Fragment]) -> [Fragment] {
+  fragments.filter(fragment => @by_shape.has(fragment.shape))
 }

@@ -5,6 +5,7 @@
 // (lambda (a b c) (- c a)), the subtraction numbers a as 0 and c as 1. Unlike a de Bruijn index,
 // that doesn't depend on what else is in scope, so a fragment has one shape wherever it is.
 import leb128
+import ./notation { Span }
 import ./scopes { Local, Role, Scopes }
 import ./shape_table { Kind, Shape, ShapeTable }
 import ./syntax { Syntax, Token }
@@ -12,9 +13,18 @@ import ./syntax { Syntax, Token }
 // One occurrence of a shape, whose text is start..end.
 pub data Fragment { shape: Shape, start: u32, end: u32 }
 
+// These are all of the text's fragments, each with its own start and end.
+pub spec fn are_fragments_of(text: [u8], fragments: [Fragment]) -> Bool {
+  fragments.map(one => Span { start: one.start, end: one.end }) == notation.spans(text)
+    and every one in fragments {
+      one.start < one.end and notation.ends_with_code(text, one.end)
+    }
+}
+
 // Returns the fragments in the order that they begin, so the first is the whole program.
 pub fn intern_program(edit shapes: ShapeTable, text: [u8]) -> List<Fragment> {
   require text.size <= syntax.max_text_bytes
+  claim if succeeds { are_fragments_of(text, result) }
 
   tree = syntax.parse(text)
   Scopes { roles, locals } = scopes.resolve(tree)

@@ -18,6 +18,9 @@ pub const root = 0
 pub type Syntax { pub readonly text: [u8], pub readonly nodes: List<Node> }
   // The nodes are the text's fragments, each with its own start and end.
   claim @nodes.map(node => Span { start: node.start, end: node.end }) == notation.spans(@text)
+  claim every node in @nodes {
+    node.start < node.end and notation.ends_with_code(@text, node.end)
+  }
 
 pub table Mistake  | message: Str {
   not_utf8         | "the text isn't UTF-8"
@@ -60,7 +63,7 @@ pub fn parse(text: [u8]) -> Syntax {
     invariant reader.text == text and at == next_code(text, end)
     invariant reader.is_read_to(end)
     invariant final_spans(text, reader.nodes) + spans_from(text, end) == spans_from(text, 0)
-    invariant at == text.size or end <= text.size
+    invariant (end == start and at == start) or (start < end and notation.ends_with_code(text, end))
     invariant code_end(text, end) == code_end(text, 0)
 
     end = reader.read_token(at)
@@ -114,6 +117,7 @@ pub inline fn Syntax.each_item<E>(self, list: Int, visit: fn(Int) fails E) {
 fn Reader.read_token(edit self, start: Size) -> Size {
   proved require @is_read_to(start) and next_code(@text, start) == start
   claim @text == old @text
+  claim if succeeds { notation.ends_with_code(@text, result) }
   claim if succeeds { result == token_end(@text, start) and @is_read_to(result) }
   claim if succeeds {
     final_spans(@text, @nodes) == final_spans(@text, old @nodes) + notation.spans_at(@text, start)
@@ -153,7 +157,7 @@ fn Reader.read_token(edit self, start: Size) -> Size {
 
 // An item has just ended, and so has each quotation that was waiting for it.
 inline fn Reader.close_quotations(edit self, end: Size) {
-  proved require @is_sound() and @has_item_ending_at(end)
+  proved require @is_sound() and @has_item_ending_at(end) and notation.ends_with_code(@text, end)
   claim @is_read_to(end)
   claim @text == old @text and final_spans(@text, @nodes) == final_spans(@text, old @nodes)
 
@@ -181,7 +185,7 @@ fn Reader.open_list(edit self, start: Size) {
 }
 
 fn Reader.close_list(edit self, end: Size) {
-  proved require @is_sound()
+  proved require @is_sound() and notation.ends_with_code(@text, end)
   proved require @innermost_start() is some(start) and item_end(@text, start) == end
   claim @is_sound() and @has_item_ending_at(end)
   claim @text == old @text and final_spans(@text, @nodes) == final_spans(@text, old @nodes)

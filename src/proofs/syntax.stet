@@ -6,6 +6,11 @@ spec fn final_span(text: [u8], token: Token, start: Int) -> Span {
   Span { start, end: if token is :quote_mark { start + 1 } else { item_end(text, start) } }
 }
 
+spec fn is_closed(text: [u8], node: Node) -> Bool {
+  node.end == final_span(text, node.token, node.start).end
+    and notation.ends_with_code(text, node.end)
+}
+
 // This leaves out the root, which is filled in last.
 spec fn final_spans(text: [u8], nodes: [Node]) -> [Span] {
   nodes[min(1, nodes.size)..].map(node => final_span(text, node.token, node.start))
@@ -22,8 +27,7 @@ spec fn Reader.is_sound(self) -> Bool {
     and (every list in @open { 0 < list < @nodes.size and @nodes[list].token is :list })
     and (every index in 1..@nodes.size {
       node = @nodes[index]
-      node.end == final_span(@text, node.token, node.start).end
-        or any list in @open { list == index }
+      is_closed(@text, node) or any list in @open { list == index }
     })
     and (every depth in 1..@open.size {
       outer = @start_of(@open[depth - 1])
