@@ -2,8 +2,9 @@
 // terminal with its control characters.
 import printf { replace_control_chars }
 import ./classroom { Classroom, Submission }
-import ./position { Position }
-import ./remarks { Remarks }
+import ./position { Position, characters, line_at, line_start }
+import ./remarks { Occurrence, Remarks }
+import ./shapes { Fragment }
 import ./syntax { SyntaxError }
 
 pub fn groups(class: Classroom) -> Text {
@@ -49,17 +50,66 @@ fn member_line(class: Classroom, member: Size) -> Text {
 fn count_submissions(count: Int) -> Text { count.with_noun("submission", "submissions") }
 
 pub fn feedback(submission: Submission, attached: Remarks) -> Text {
+  // Each fragment gets the remarks on its shape, with its own place and code, and that's all.
+  claim result == copies(submission, attached, attached.marked(submission.fragments))
+
   name = replace_control_chars(submission.name)
+  spec marked = attached.marked(submission.fragments)
   var report = ""
-  for found in attached.occurrences_in(submission) {
-    span = "{found.start.line}:{found.start.column}-{found.end.line}:{found.end.column - 1}"
+  for done, found in attached.occurrences_in(submission) {
+    invariant report == copies(submission, attached, marked[..done])
+
+    place = span_of(found)
+    prove place == span_in(submission.text, marked[done])
     code = excerpt(submission.text[found.start.offset..found.end.offset])
-    for remark in attached.by_shape[found.shape] {
-      report.add("{name}:{span}: {printable(remark)}\n    {code}\n")
+    remarks = attached.by_shape[found.shape]
+    spec before = report
+    for at, remark in remarks {
+      invariant report
+        == before + remarks[..at].flat_map(one => copy_of(submission, marked[done], one))
+
+      report.add("{name}:{place}: {printable(remark)}\n    {code}\n")
     }
   }
 
   report
+}
+
+fn span_of(found: Occurrence) -> Text {
+  "{found.start.line}:{found.start.column}-{found.end.line}:{found.end.column - 1}"
+}
+
+spec fn copies(submission: Submission, attached: Remarks, fragments: [Fragment]) -> [u8] {
+  last = fragments.last() else return []
+  earlier = copies(submission, attached, fragments[..fragments.size - 1])
+  remarks = attached.by_shape.get(last.shape) else return earlier
+  earlier + remarks.flat_map(one => copy_of(submission, last, one))
+}
+
+spec fn copy_of(submission: Submission, fragment: Fragment, remark: Str) -> [u8] {
+  code = submission.text.slice(fragment.start, fragment.end) else return []
+  replace_control_chars(submission.name).bytes
+    + ":"
+    + span_in(submission.text, fragment)
+    + ": "
+    + printable(remark)
+    + "\n    "
+    + excerpt(code)
+    + "\n"
+}
+
+// The line and column of a fragment's first character, and those of its last.
+spec fn span_in(text: [u8], fragment: Fragment) -> [u8] {
+  (first, last) = (Int(fragment.start), Int(fragment.end) - 1)
+  first_column = characters(text, line_start(text, first), first) + 1
+  last_column = characters(text, line_start(text, last), last + 1)
+  signed_decimal(line_at(text, first))
+    + ":"
+    + signed_decimal(first_column)
+    + "-"
+    + signed_decimal(line_at(text, last))
+    + ":"
+    + signed_decimal(last_column)
 }
 
 // Returns the fragment's first line, in the student's own words.
