@@ -40,6 +40,7 @@
 - A remark's file has to be among the submissions. Its name may leave out leading folders, if only one
   submission fits. The location ends at the line's first `: `.
 - The same words, attached twice to equal fragments, are printed once.
+- A line ends with LF, CR LF or CR, in a submission or in the remarks file.
 - A column counts characters from 1. A tab is one, and a byte-order mark is none.
 - Control characters in names, code and remarks are printed as U+FFFD, but a tab in code or a remark is
   printed as a space.

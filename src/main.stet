@@ -89,7 +89,8 @@ fn print_remarks(remarks_file: cli.File, files: [cli.File]) -> u8 {
 
   (class, reading_code) = read_submissions(files)
   var attached = Remarks.new(), exit_code = reading_code
-  for index, line in written.trim_prefix(byte_order_mark).lines() {
+  with_lf_endings = written.trim_prefix(byte_order_mark).replace("\r\n", "\n").replace("\r", "\n")
+  for index, line in with_lf_endings.lines() {
     attached.add_line(class, line) catch problem {
       warn("left out {remarks_file.text()}:{index + 1}: {problem.message}")
       exit_code = some_left_out

@@ -87,6 +87,17 @@ test "a remark is copied to each student's own lines and words" with scenarios {
   })
 }
 
+test "a remarks file can end its lines as a student's can" with scenarios {
+  with_tool(() => {
+    write_file("notes", ["di: One.", "di:1: Two.", "di:9: Three."].join(each("\n", "\r\n", "\r")))
+    expect run_command("remarks notes di") == CommandResult {
+      exit_code: 1,
+      stdout: "di:1:1-1:18: One.\n    (define (f xs) xs)\ndi:1:1-1:18: Two.\n    (define (f xs) xs)\n",
+      stderr: "shapes: left out notes:3: no fragment starts there\n",
+    }
+  })
+}
+
 test "a fragment can have several remarks, but gets each only once" with scenarios {
   with_tool(() => {
     write_file("notes", "ann:2:6: One.\nbo:2:19: Two.\nbo:2:19: One.\n")
