@@ -1,7 +1,7 @@
 // An instructor's remarks. Each is written about one place in one submission, and is kept under the
 // shape of the fragment that's there.
 import ./classroom { Classroom, Submission }
-import ./position { Position }
+import ./position { Position, characters, line_at, line_start }
 import ./shape_table { Shape }
 import ./shapes { Fragment }
 
@@ -24,10 +24,30 @@ pub fn Remarks.add_line(edit self, class: Classroom, line: Str) {
   (location, some(remark)) = entry.cut_text(": ") else fail Problem.malformed
 
   (file, place) = parse_location(location)
-  fragment =
-    fragment_at(submission_named(class.submissions, file), place) else fail Problem.no_fragment
+  @attach(class, submission_named(class.submissions, file), place, remark.trim())
+}
+
+fn Remarks.attach(edit self, class: Classroom, submission: Submission, place: Place, remark: Str) {
+  // The remark is kept under the shape of the fragment that's there, and no other shape's change.
+  claim if succeeds {
+    fragment_at(submission, place) is some(fragment)
+      and @by_shape.get(fragment.shape) is some(kept)
+      and kept.has(remark)
+      and every other: Shape {
+        other == fragment.shape or @by_shape.get(other) == (old @by_shape).get(other)
+      }
+  }
+
+  // No earlier remark is lost.
+  claim every shape, earlier in old @by_shape {
+    @by_shape.get(shape) is some(kept) and earlier.is_prefix_of(kept)
+  }
+
+  claim if fails { identical(self, old self) }
+
+  fragment = fragment_at(submission, place) else fail Problem.no_fragment
   if class.is_lone_variable(fragment.shape) { fail Problem.lone_variable }
-  @by_shape.get_or_insert(fragment.shape, []).push_unique(remark.trim())
+  @by_shape.get_or_insert(fragment.shape, []).push_unique(remark)
 }
 
 type Place = whole_file | line(Int) | exact(line: Int, column: Int)
@@ -54,15 +74,38 @@ fn submission_named(submissions: [Submission], name: Str) -> read Submission {
 }
 
 fn fragment_at(submission: Submission, place: Place) -> Fragment? {
+  // It's the first fragment that starts there, and none only if none does.
+  spec items = submission.fragments[1..]
+  claim if place is :whole_file {
+    result == submission.fragments[0]
+  } else {
+    match items.find_where(one => starts_at(submission.text, one, place)) {
+      some(index) => result == items[index]
+      none => result is none
+    }
+  }
+
   if place is :whole_file { return submission.fragments[0] }
 
   var start = Position {}
   for fragment in submission.fragments[1..] {
+    invariant start.is_in(submission.text)
+
     start = start.moved_to(submission.text, fragment.start)
     if place == :line(start.line) or place == :exact(start.line, start.column) { return fragment }
   }
 
   none
+}
+
+spec fn starts_at(text: [u8], fragment: Fragment, place: Place) -> Bool {
+  characters_before = characters(text, line_start(text, fragment.start), fragment.start)
+  match place {
+    :whole_file => false
+    :line(line) => line == line_at(text, fragment.start)
+    :exact(line, column) =>
+      line == line_at(text, fragment.start) and column == characters_before + 1
+  }
 }
 
 // A fragment that has remarks. `end` is just past its last character.
