@@ -4,7 +4,7 @@
 // its items use, in the order that they're bound, and its key says which of them each item uses. In
 // (lambda (a b c) (- c a)), the subtraction numbers a as 0 and c as 1. Unlike a de Bruijn index,
 // that doesn't depend on what else is in scope, so a fragment has one shape wherever it is.
-import leb128
+import ./list_key { Part }
 import ./notation { Span }
 import ./scopes { Local, Role, Scopes }
 import ./shape_table { Kind, Shape, ShapeTable }
@@ -97,19 +97,7 @@ fn Builder.add_list(
     first_variable -= @items[first_item].variable_count
   })
 
-  @numbered.clear()
-  @numbered.extend(@variables[first_variable..])
-  @numbered.sort()
-  @numbered.dedup()
-
-  @key.clear()
-  var at = first_variable
-  for item in @items[first_item..] {
-    @key.put_le32(u32(item.shape))
-    put_numbers(edit @key, @variables[at..at + item.variable_count], @numbered)
-    at += item.variable_count
-  }
-
+  @write_key(first_item, first_variable)
   shape = shapes.intern(kind, @key)
 
   // The variables that this form binds go no further.
@@ -121,18 +109,55 @@ fn Builder.add_list(
   shape
 }
 
-// Writes where in `numbered` each of `used` is, as runs of a length and a first number, and then a
-// 0. With a number for each variable, a deep nest of lets would take quadratic space.
-fn put_numbers(edit key: List<u8>, used: [u32], numbered: [u32]) {
-  var at = 0
-  while at < used.size {
-    first = numbered.partition_point(local => local < used[at])
-    var length = 1
-    while at + length < used.size and used[at + length] == numbered[first + length] { length += 1 }
-    leb128.put(edit key, u64(length))
-    leb128.put(edit key, u64(first))
-    at += length
-  }
+// Numbers the variables of the items on top of the stacks, and writes the key of a list of them.
+inline fn Builder.write_key(edit self, first_item: Size, first_variable: Size) {
+  claim @numbered == in_order(@variables[first_variable..])
+  claim @key
+    == list_key.key_of(parts_of(@items[first_item..], @variables[first_variable..], @numbered))
 
-  key.push(0)
+  @numbered.clear()
+  @numbered.extend(@variables[first_variable..])
+  @numbered.sort()
+  @numbered.dedup()
+  spec ordered = in_order(@variables[first_variable..])
+  prove every local in @numbered { @variables[first_variable..].has(local) }
+  prove every local in @numbered { ordered.has(local) }
+  prove every local in ordered { @variables[first_variable..].has(local) }
+  prove every local in ordered { @numbered.has(local) }
+  proof same_members_sorted(@numbered, ordered, (a, b) => a < b)
+
+  @key.clear()
+  items = @items[first_item..]
+  var at = first_variable
+  for done, item in items {
+    invariant at == first_variable + variable_total(items[..done])
+    invariant @key
+      == list_key.key_of(parts_of(items[..done], @variables[first_variable..], @numbered))
+
+    list_key.put_item(edit @key, item.shape, @variables[at..at + item.variable_count], @numbered)
+    at += item.variable_count
+  }
+}
+
+// Each of these locals once, in the order that they were bound.
+spec fn in_order(locals: [u32]) -> [u32] {
+  claim list_key.is_rising(result)
+  claim every local in result { locals.has(local) }
+  claim every local in locals { result.has(local) }
+
+  last = locals.last() else return []
+  others = in_order(locals[..locals.size - 1])
+  others.filter(local => local < last) + [last] + others.filter(local => local > last)
+}
+
+spec fn variable_total(items: [Item]) -> Int { items.sum(item => item.variable_count) }
+
+// Each item takes the next of `variables`.
+spec fn parts_of(items: [Item], variables: [u32], numbered: [u32]) -> [Part] {
+  last = items.last() else return []
+  earlier = items[..items.size - 1]
+  (from, to) = (variable_total(earlier), variable_total(items))
+  used = if 0 <= from <= to <= variables.size { variables[from..to] } else { [] }
+  parts_of(earlier, variables, numbered)
+    + [Part { shape: last.shape, numbers: list_key.numbers_of(used, numbered) }]
 }
