@@ -21,6 +21,19 @@ pub type Syntax { pub readonly text: [u8], pub readonly nodes: List<Node> }
   claim every node in @nodes {
     node.start < node.end and notation.ends_with_code(@text, node.end)
   }
+  claim is_nested(@nodes)
+
+// The nodes inside a list are just those that begin within its text, and they end inside it too.
+pub spec fn is_nested(nodes: [Node]) -> Bool {
+  every index, node in nodes {
+    index < node.after <= nodes.size
+      and (node.token is :list | :program or node.after == index + 1)
+      and (every inner in index + 1..node.after { nodes[inner].after <= node.after })
+      and every later in index + 1..nodes.size {
+        (later < node.after) == (nodes[later].start < node.end)
+      }
+  }
+}
 
 pub table Mistake  | message: Str {
   not_utf8         | "the text isn't UTF-8"
@@ -61,7 +74,7 @@ pub fn parse(text: [u8]) -> Syntax {
   var end = at
   while at < text.size {
     invariant reader.text == text and at == next_code(text, end)
-    invariant reader.is_read_to(end)
+    invariant reader.is_read_to(end) and reader.is_nested_before(end)
     invariant final_spans(text, reader.nodes) + spans_from(text, end) == spans_from(text, 0)
     invariant (end == start and at == start) or (start < end and notation.ends_with_code(text, end))
     invariant code_end(text, end) == code_end(text, 0)
@@ -115,7 +128,10 @@ pub inline fn Syntax.each_item<E>(self, list: Int, visit: fn(Int) fails E) {
 
 // Reads the token at `start`, and returns where it ends.
 fn Reader.read_token(edit self, start: Size) -> Size {
-  proved require @is_read_to(start) and next_code(@text, start) == start
+  proved require @is_read_to(start)
+    and @is_nested_before(start)
+    and next_code(@text, start) == start
+  claim if succeeds { @is_nested_before(result) }
   claim @text == old @text
   claim if succeeds { notation.ends_with_code(@text, result) }
   claim if succeeds { result == token_end(@text, start) and @is_read_to(result) }
@@ -158,11 +174,12 @@ fn Reader.read_token(edit self, start: Size) -> Size {
 // An item has just ended, and so has each quotation that was waiting for it.
 inline fn Reader.close_quotations(edit self, end: Size) {
   proved require @is_sound() and @has_item_ending_at(end) and notation.ends_with_code(@text, end)
-  claim @is_read_to(end)
+  proved require @is_nested_before(end)
+  claim @is_read_to(end) and @is_nested_before(end)
   claim @text == old @text and final_spans(@text, @nodes) == final_spans(@text, old @nodes)
 
   while @open.last() is some(list) and @opener(list) == '\'' {
-    invariant @is_sound() and @has_item_ending_at(end)
+    invariant @is_sound() and @has_item_ending_at(end) and @is_nested_before(end)
     invariant @text == old @text and final_spans(@text, @nodes) == final_spans(@text, old @nodes)
 
     @close_list(end)
@@ -187,7 +204,8 @@ fn Reader.open_list(edit self, start: Size) {
 fn Reader.close_list(edit self, end: Size) {
   proved require @is_sound() and notation.ends_with_code(@text, end)
   proved require @innermost_start() is some(start) and item_end(@text, start) == end
-  claim @is_sound() and @has_item_ending_at(end)
+  proved require @is_nested_before(end)
+  claim @is_sound() and @has_item_ending_at(end) and @is_nested_before(end)
   claim @text == old @text and final_spans(@text, @nodes) == final_spans(@text, old @nodes)
 
   list = @open.pop() else panic("the caller has looked at the list that it closes")
@@ -197,7 +215,9 @@ fn Reader.close_list(edit self, end: Size) {
 
 fn Reader.close_bracket(edit self, opener: u8, offset: Size) {
   proved require @is_read_to(offset) and @text.get(offset) is some(')' | ']')
+  proved require @is_nested_before(offset)
   claim if succeeds { @is_sound() and @has_item_ending_at(offset + 1) }
+  claim @is_nested_before(offset + 1)
   claim @text == old @text and final_spans(@text, @nodes) == final_spans(@text, old @nodes)
 
   list = @open.last() else fail SyntaxError { mistake: :unopened_bracket, offset }

@@ -59,3 +59,16 @@ spec fn Reader.has_item_ending_at(self, end: Int) -> Bool {
   start = @innermost_start() else return true
   item_end(@text, start) == end_after_item(@text, start, end)
 }
+
+// An open list counts as empty until it's closed, and no earlier node reaches past its start.
+spec fn Reader.is_nested_before(self, at: Int) -> Bool {
+  is_nested(@nodes)
+    and (every node in @nodes { node.end <= at })
+    and (every index in 1..@nodes.size { @nodes[index].start < at })
+    and (every depth, list in @open {
+      every outer in 0..depth { @open[outer] < list }
+    })
+    and every list in @open {
+      every index, node in @nodes { index >= list or node.after <= list }
+    }
+}
