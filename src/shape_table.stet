@@ -97,6 +97,17 @@ spec fn ShapeTable.key_at(self, number: Int) -> [u8] {
   key_of(entry, @keys)
 }
 
+// What claims in other modules see of the table: a plain list, with no hashes.
+pub spec data Stored { kind: Kind, key: List<u8> }
+
+pub spec fn ShapeTable.stored(self) -> [Stored] {
+  @entries.map(entry => Stored { kind: entry.kind, key: key_of(entry, @keys) })
+}
+
+pub spec fn number_in(stored: [Stored], kind: Kind, key: [u8]) -> Shape? {
+  Shape(try u32.of(try stored.find_where(one => one.kind == kind and one.key == key)))
+}
+
 // Returns the tree's number, and stores the tree if it's new.
 pub fn ShapeTable.intern(edit self, kind: Kind, key: [u8]) -> Shape {
   // The number stands for exactly this kind and key.
@@ -125,6 +136,7 @@ pub fn ShapeTable.intern(edit self, kind: Kind, key: [u8]) -> Shape {
     @entries.size == old @entries.size + 1
   }
 
+  claim (old self).stored().is_prefix_of(@stored()) and number_in(@stored(), kind, key) == result
   claim terminates
 
   hash = hash_of(kind, key, @hash_factor)
