@@ -6,9 +6,13 @@
 // that doesn't depend on what else is in scope, so a fragment has one shape wherever it is.
 import ./list_key { Part }
 import ./notation { Span }
-import ./scopes { Local, Role, Scopes }
-import ./shape_table { Kind, Shape, ShapeTable }
+import ./resolved { Program, in_order }
+import ./scopes { Role, Scopes }
+import ./shape_table { Kind, Shape, ShapeTable, Stored }
 import ./syntax { Syntax, Token }
+import ./trees
+
+part proofs/shapes
 
 // One occurrence of a shape, whose text is start..end.
 pub data Fragment { shape: Shape, start: u32, end: u32 }
@@ -21,24 +25,63 @@ pub spec fn are_fragments_of(text: [u8], fragments: [Fragment]) -> Bool {
     }
 }
 
+// Returns none for a text that's refused.
+pub spec fn program_of(text: [u8]) -> Program? {
+  if text.size <= syntax.max_text_bytes
+      and syntax.parse(text) returns tree
+      and scopes.resolve(tree) returns found {
+    Program { text, nodes: tree.nodes, scopes: found }
+  } else {
+    none
+  }
+}
+
+// Each fragment's shape is the number of its own tree.
+pub spec fn have_own_shapes(fragments: [Fragment], stored: [Stored], program: Program) -> Bool {
+  every index, one in fragments { trees.shape_of(stored, program.tree_at(index)) == one.shape }
+}
+
 // Returns the fragments in the order that they begin, so the first is the whole program.
 pub fn intern_program(edit shapes: ShapeTable, text: [u8]) -> List<Fragment> {
   require text.size <= syntax.max_text_bytes
   claim if succeeds { are_fragments_of(text, result) }
+  claim if succeeds {
+    program_of(text) is some(program) and have_own_shapes(result, shapes.stored(), program)
+  }
+
+  claim (old shapes).stored().is_prefix_of(shapes.stored())
 
   tree = syntax.parse(text)
-  Scopes { roles, locals } = scopes.resolve(tree)
+  intern_nodes(edit shapes, tree, scopes.resolve(tree))
+}
+
+fn intern_nodes(edit shapes: ShapeTable, tree: Syntax, found: Scopes) -> List<Fragment> {
+  spec program = Program { text: tree.text, nodes: tree.nodes, scopes: found }
+  claim are_fragments_of(tree.text, result)
+  claim have_own_shapes(result, shapes.stored(), program)
+  claim (old shapes).stored().is_prefix_of(shapes.stored())
+
   var builder = Builder {}, fragments = List<Fragment>()
   fragments.reserve(tree.nodes.size)
   for index, node in reverse tree.nodes {
-    kind = kind_of(node.token, roles[index])
+    invariant (old shapes).stored().is_prefix_of(shapes.stored())
+    invariant builder.is_built_to(shapes.stored(), program, index)
+    invariant fragments.size == tree.nodes.size - index
+    invariant every at, one in fragments {
+      trees.shape_of(shapes.stored(), program.tree_at(tree.nodes.size - 1 - at)) == one.shape
+    }
+
+    spec earlier = shapes.stored()
     shape = if node.token is :list | :program {
-      builder.add_list(edit shapes, kind, tree, locals, index)
+      builder.add_list(edit shapes, tree, found, index)
     } else {
-      match roles[index] {
-        :binder(local) | :variable(local) => builder.add_local(shapes.intern(kind, []), local)
-        else => builder.add_word(shapes.intern(kind, tree.spelling(index)))
-      }
+      builder.add_atom(edit shapes, tree, found, index)
+    }
+
+    prove every at, one in fragments {
+      trees.shape_of(shapes.stored(), program.tree_at(tree.nodes.size - 1 - at)) == one.shape
+    } by {
+      trees.keeps_shape(earlier, shapes.stored(), program.tree_at(tree.nodes.size - 1 - at))
     }
 
     fragments.push(Fragment { shape, start: node.start, end: node.end })
@@ -52,9 +95,9 @@ table kind_of(token: Token, role: Role) -> Kind {
   :program | _            => :program
   :list    | :clause      => :clause
   :list    | _            => :list
-  :literal | _            => :word
   _        | :binder(_)   => :binder
   _        | :variable(_) => :variable
+  :literal | _            => :word
   _        | :quoted      => :quoted_name
   _        | _            => :word
 }
@@ -71,14 +114,29 @@ type Builder {
   key: List<u8> = [],
 }
 
-fn Builder.add_word(edit self, shape: Shape) -> Shape {
-  @items.push(Item { shape, variable_count: 0 })
-  shape
-}
+inline fn Builder.add_atom(
+  edit self,
+  edit shapes: ShapeTable,
+  tree: Syntax,
+  found: Scopes,
+  atom: Size,
+) -> Shape {
+  spec program = Program { text: tree.text, nodes: tree.nodes, scopes: found }
+  proved require atom < tree.nodes.size and tree.token(atom) is not :list | :program
+  proved require @is_built_to(shapes.stored(), program, atom + 1)
+  claim @is_built_to(shapes.stored(), program, atom)
+  claim trees.shape_of(shapes.stored(), program.tree_at(atom)) == result
+  claim (old shapes).stored().is_prefix_of(shapes.stored())
 
-fn Builder.add_local(edit self, shape: Shape, local: u32) -> Shape {
-  @items.push(Item { shape, variable_count: 1 })
-  @variables.push(local)
+  role = found.roles[atom]
+  is_local = role is :binder(_) | :variable(_)
+  shape =
+    shapes.intern(kind_of(tree.token(atom), role), if is_local { [] } else { tree.spelling(atom) })
+  proof items_are_kept(@items, (old shapes).stored(), shapes.stored(), program, atom + 1)
+  prove trees.shape_of(shapes.stored(), program.tree_at(atom)) == shape
+
+  @items.push(Item { shape, variable_count: if is_local { 1 } else { 0 } })
+  if role is :binder(local) | :variable(local) { @variables.push(local) }
   shape
 }
 
@@ -86,22 +144,54 @@ fn Builder.add_local(edit self, shape: Shape, local: u32) -> Shape {
 fn Builder.add_list(
   edit self,
   edit shapes: ShapeTable,
-  kind: Kind,
   tree: Syntax,
-  locals: [Local],
-  list: Int,
+  found: Scopes,
+  list: Size,
 ) -> Shape {
+  spec program = Program { text: tree.text, nodes: tree.nodes, scopes: found }
+  proved require list < tree.nodes.size and tree.token(list) is :list | :program
+  proved require @is_built_to(shapes.stored(), program, list + 1)
+  claim @is_built_to(shapes.stored(), program, list)
+  claim trees.shape_of(shapes.stored(), program.tree_at(list)) == result
+  claim (old shapes).stored().is_prefix_of(shapes.stored())
+
+  spec end = program.after(list)
+  spec earlier = shapes.stored()
+  proof stacks_split(@items, earlier, program, list + 1, end)
+
   var first_item = @items.size, first_variable = @variables.size
-  tree.each_item(list, _ => {
+  tree.each_item(list, _item => {
+    invariant list < _item and 0 <= first_item <= @items.size
+    invariant @items.size - first_item + item_count(program, _item, end)
+      == item_count(program, list + 1, end)
+    invariant first_variable == @variables.size - variable_total(@items[first_item..])
+
     first_item -= 1
     first_variable -= @items[first_item].variable_count
   })
 
+  prove are_items(@items[first_item..], earlier, program, list + 1, end)
+  prove first_variable == program.locals_of_items(end, program.nodes.size).size
+  prove @variables[first_variable..] == program.locals_of_items(list + 1, end)
   @write_key(first_item, first_variable)
-  shape = shapes.intern(kind, @key)
+  proof parts_agree(
+    @items[first_item..],
+    @variables[first_variable..],
+    @numbered,
+    earlier,
+    program,
+    list + 1,
+    end,
+  )
+
+  shape = shapes.intern(kind_of(tree.token(list), found.roles[list]), @key)
+  proof trees.keeps_parts(earlier, shapes.stored(), program.items(list + 1, end, @numbered))
+  proof items_are_kept(@items[..first_item], earlier, shapes.stored(), program, end)
+  prove trees.shape_of(shapes.stored(), program.tree_at(list)) == shape
 
   // The variables that this form binds go no further.
-  @numbered.retain(local => locals[local].form != list)
+  @numbered.retain(local => found.locals[local].form != list)
+  prove @numbered == program.outer_locals(list)
   @items.truncate(first_item)
   @items.push(Item { shape, variable_count: u32(@numbered.size) })
   @variables.truncate(first_variable)
@@ -137,27 +227,4 @@ inline fn Builder.write_key(edit self, first_item: Size, first_variable: Size) {
     list_key.put_item(edit @key, item.shape, @variables[at..at + item.variable_count], @numbered)
     at += item.variable_count
   }
-}
-
-// Each of these locals once, in the order that they were bound.
-spec fn in_order(locals: [u32]) -> [u32] {
-  claim list_key.is_rising(result)
-  claim every local in result { locals.has(local) }
-  claim every local in locals { result.has(local) }
-
-  last = locals.last() else return []
-  others = in_order(locals[..locals.size - 1])
-  others.filter(local => local < last) + [last] + others.filter(local => local > last)
-}
-
-spec fn variable_total(items: [Item]) -> Int { items.sum(item => item.variable_count) }
-
-// Each item takes the next of `variables`.
-spec fn parts_of(items: [Item], variables: [u32], numbered: [u32]) -> [Part] {
-  last = items.last() else return []
-  earlier = items[..items.size - 1]
-  (from, to) = (variable_total(earlier), variable_total(items))
-  used = if 0 <= from <= to <= variables.size { variables[from..to] } else { [] }
-  parts_of(earlier, variables, numbered)
-    + [Part { shape: last.shape, numbers: list_key.numbers_of(used, numbered) }]
 }

@@ -55,7 +55,7 @@ pub proof fn keeps_shape(earlier: [Stored], later: [Stored], tree: Tree) {
   if tree is :list(_, items) { keeps_parts(earlier, later, items) }
 }
 
-proof fn keeps_parts(earlier: [Stored], later: [Stored], items: Items) {
+pub proof fn keeps_parts(earlier: [Stored], later: [Stored], items: Items) {
   require earlier.is_prefix_of(later)
   claim if parts_of(earlier, items) is some(parts) { parts_of(later, items) == parts }
 

@@ -1,0 +1,111 @@
+// What's on a Builder's stacks, as it goes from a program's last node to its first.
+part of shapes
+
+// The stacks have the fragments from the node `from` on that aren't inside one another.
+spec fn Builder.is_built_to(self, stored: [Stored], program: Program, from: Int) -> Bool {
+  are_items(@items, stored, program, from, program.nodes.size)
+    and @variables == program.locals_of_items(from, program.nodes.size)
+}
+
+// These stand for the items that are the nodes from..to, with the first on top.
+spec fn are_items(items: [Item], stored: [Stored], program: Program, from: Int, to: Int) -> Bool {
+  decreases items.size
+  claim if result { items.size == item_count(program, from, to) }
+  claim if result {
+    variable_total(items) == program.locals_of_items(from, to).size
+  }
+
+  if not 0 <= from < to <= program.nodes.size { return items.is_empty() }
+  top = items.last() else return false
+  trees.shape_of(stored, program.tree_at(from)) == top.shape
+    and top.variable_count == program.outer_locals(from).size
+    and are_items(items[..items.size - 1], stored, program, program.after(from), to)
+}
+
+spec fn item_count(program: Program, from: Int, to: Int) -> Int {
+  decreases to - from
+  claim result >= 0
+
+  if 0 <= from < to <= program.nodes.size {
+    1 + item_count(program, program.after(from), to)
+  } else {
+    0
+  }
+}
+
+proof fn items_are_kept(
+  items: [Item],
+  earlier: [Stored],
+  later: [Stored],
+  program: Program,
+  from: Int,
+) {
+  require earlier.is_prefix_of(later), are_items(items, earlier, program, from, program.nodes.size)
+  decreases items.size
+  claim are_items(items, later, program, from, program.nodes.size)
+
+  if items.size > 0 {
+    trees.keeps_shape(earlier, later, program.tree_at(from))
+    items_are_kept(items[..items.size - 1], earlier, later, program, program.after(from))
+  }
+}
+
+// A list's items are on top, and below them are those that follow the list.
+proof fn stacks_split(items: [Item], stored: [Stored], program: Program, from: Int, to: Int) {
+  spec end = program.nodes.size
+  spec below = items.size - item_count(program, from, to)
+
+  require 0 <= from <= to <= end, every inner in from..to { program.after(inner) <= to }
+  require are_items(items, stored, program, from, end)
+  decreases to - from
+
+  claim below >= 0
+    and are_items(items[..below], stored, program, to, end)
+    and are_items(items[below..], stored, program, from, to)
+  claim program.locals_of_items(from, end)
+    == program.locals_of_items(to, end) + program.locals_of_items(from, to)
+
+  if from < to {
+    stacks_split(items[..items.size - 1], stored, program, program.after(from), to)
+  }
+}
+
+proof fn parts_agree(
+  items: [Item],
+  variables: [u32],
+  numbered: [u32],
+  stored: [Stored],
+  program: Program,
+  from: Int,
+  to: Int,
+) {
+  require are_items(items, stored, program, from, to),
+    program.locals_of_items(from, to).is_prefix_of(variables)
+  decreases items.size
+  claim trees.parts_of(stored, program.items(from, to, numbered))
+    == parts_of(items, variables, numbered)
+
+  if items.size > 0 {
+    parts_agree(
+      items[..items.size - 1],
+      variables,
+      numbered,
+      stored,
+      program,
+      program.after(from),
+      to,
+    )
+  }
+}
+
+spec fn variable_total(items: [Item]) -> Int { items.sum(item => item.variable_count) }
+
+// Each item takes the next of `variables`.
+spec fn parts_of(items: [Item], variables: [u32], numbered: [u32]) -> [Part] {
+  last = items.last() else return []
+  earlier = items[..items.size - 1]
+  (from, to) = (variable_total(earlier), variable_total(items))
+  used = if 0 <= from <= to <= variables.size { variables[from..to] } else { [] }
+  parts_of(earlier, variables, numbered)
+    + [Part { shape: last.shape, numbers: list_key.numbers_of(used, numbered) }]
+}

@@ -1,0 +1,84 @@
+// Says what tree each node of a resolved program is, by plain recursion. Only claims use this, and
+// it has to share no code with src/shapes.stet, which is proved against it.
+import ./list_key
+import ./scopes { Role, Scopes }
+import ./syntax { Node }
+import ./trees { Items, Tree }
+
+pub spec data Program { text: List<u8>, nodes: List<Node>, scopes: Scopes }
+
+pub spec fn Program.tree_at(self, index: Int) -> Tree {
+  decreases (@nodes.size - index, 0)
+
+  node = @nodes.get(index) else return :atom(:word, [])
+  role = @role(index)
+  if node.token is :list | :program {
+    items = @items(index + 1, @after(index), in_order(@locals_of_items(index + 1, @after(index))))
+    if node.token is :program { return :list(:program, items) }
+    return :list(if role is :clause { :clause } else { :list }, items)
+  }
+
+  spelling = if node.token is :quote_mark {
+    "quote".bytes
+  } else {
+    @text.slice(node.start, node.end) else []
+  }
+
+  match role {
+    :binder(_) => :atom(:binder, [])
+    :variable(_) => :atom(:variable, [])
+    :quoted if node.token is not :literal => :atom(:quoted_name, spelling)
+    else => :atom(:word, spelling)
+  }
+}
+
+// The items that are the nodes from..to, in a list that has numbered these locals.
+pub spec fn Program.items(self, from: Int, to: Int, numbered: [u32]) -> Items {
+  decreases (@nodes.size - from, 1)
+
+  if not 0 <= from < to <= @nodes.size { return :no_more }
+  numbers = list_key.numbers_of(@outer_locals(from), numbered)
+  :item(@tree_at(from), numbers, @items(@after(from), to, numbered))
+}
+
+// The locals in a fragment whose scope goes beyond it.
+pub spec fn Program.outer_locals(self, index: Int) -> [u32] {
+  decreases (@nodes.size - index, 0)
+
+  node = @nodes.get(index) else return []
+  if node.token is :list | :program {
+    inside = in_order(@locals_of_items(index + 1, @after(index)))
+    return inside.filter(local => not @is_bound_by(local, index))
+  }
+
+  if @role(index) is :binder(local) | :variable(local) { [local] } else { [] }
+}
+
+// The last item's come first.
+pub spec fn Program.locals_of_items(self, from: Int, to: Int) -> [u32] {
+  decreases (@nodes.size - from, 1)
+
+  if not 0 <= from < to <= @nodes.size { return [] }
+  @locals_of_items(@after(from), to) + @outer_locals(from)
+}
+
+pub spec fn Program.is_bound_by(self, local: u32, form: Int) -> Bool {
+  @scopes.locals.get(local) is some(found) and found.form == form
+}
+
+pub spec fn Program.after(self, index: Int) -> Int {
+  max(Int(@nodes.get(index)?.after else 0), index + 1)
+}
+
+spec fn Program.role(self, index: Int) -> Role { @scopes.roles.get(index) else :as_written }
+
+// Each of these locals once, in the order that they were bound.
+pub spec fn in_order(locals: [u32]) -> [u32] {
+  claim list_key.is_rising(result)
+  claim every local in result { locals.has(local) }
+  claim every local in locals { result.has(local) }
+
+  last = locals.last() else return []
+  others = in_order(locals[..locals.size - 1])
+  others.filter(local => local < last) + [last] + others.filter(local => local > last)
+}
