@@ -1,7 +1,8 @@
 // The submissions for one exercise, all interned in one table.
-import ./shape_table { Shape, ShapeTable }
+import ./shape_table { Shape, ShapeTable, Stored }
 import ./shapes { Fragment }
 import ./syntax
+import ./trees { Tree }
 
 pub type Submission {
   pub readonly name: Text,
@@ -13,6 +14,39 @@ pub type Submission {
 pub fn Submission.shape(self) -> Shape { @fragments[0].shape }
 
 pub type Classroom { shapes: ShapeTable, pub readonly submissions: List<Submission> }
+  // Every fragment's shape is the number of its own tree.
+  claim every submission in @submissions { submission.is_interned_in(@shapes.stored()) }
+
+spec fn Submission.is_interned_in(self, stored: [Stored]) -> Bool {
+  every index, fragment in @fragments {
+    @tree_at(index) is some(tree) and trees.shape_of(stored, tree) == fragment.shape
+  }
+}
+
+pub spec fn Submission.tree_at(self, index: Int) -> Tree? {
+  (try shapes.program_of(@text)).tree_at(index)
+}
+
+// Two fragments, from any two submissions, have one shape exactly when they're the same tree.
+pub proof fn shapes_match_trees(
+  class: Classroom,
+  one: Size,
+  in_one: Size,
+  other: Size,
+  in_other: Size,
+) {
+  require one < class.submissions.size, in_one < class.submissions[one].fragments.size
+  require other < class.submissions.size, in_other < class.submissions[other].fragments.size
+
+  spec first = class.submissions[one]
+  spec second = class.submissions[other]
+  claim (first.fragments[in_one].shape == second.fragments[in_other].shape)
+    == (first.tree_at(in_one) == second.tree_at(in_other))
+
+  if first.tree_at(in_one) is some(ours) and second.tree_at(in_other) is some(theirs) {
+    trees.never_merged(class.shapes.stored(), ours, theirs)
+  }
+}
 
 pub fn Classroom.new() -> Classroom { Classroom { shapes: ShapeTable.new(), submissions: [] } }
 
@@ -20,7 +54,7 @@ pub fn Classroom.add(edit self, name: Str, text: [u8]) {
   require text.size <= syntax.max_text_bytes
 
   // A submission that's refused leaves the others as they were.
-  claim if fails { @submissions == old @submissions }
+  claim if fails { @submissions == old @submissions and @shapes == old @shapes }
 
   // So does one that's accepted, which is added after them with its own name and text.
   claim if succeeds {
@@ -31,7 +65,20 @@ pub fn Classroom.add(edit self, name: Str, text: [u8]) {
   }
 
   fragments = shapes.intern_program(edit @shapes, text)
+  proof others_keep_shapes(@submissions, (old @shapes).stored(), @shapes.stored())
   @submissions.push(Submission { name, text, fragments })
+}
+
+proof fn others_keep_shapes(submissions: [Submission], earlier: [Stored], later: [Stored]) {
+  require earlier.is_prefix_of(later),
+    every submission in submissions { submission.is_interned_in(earlier) }
+  claim every submission in submissions { submission.is_interned_in(later) } by {
+    prove every index, fragment in submission.fragments {
+      submission.tree_at(index) is some(tree) and trees.shape_of(later, tree) == fragment.shape
+    } by {
+      if submission.tree_at(index) is some(kept) { trees.keeps_shape(earlier, later, kept) }
+    }
+  }
 }
 
 pub fn Classroom.is_lone_variable(self, shape: Shape) -> Bool {

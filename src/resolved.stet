@@ -5,7 +5,7 @@ import ./scopes { Role, Scopes }
 import ./syntax { Node }
 import ./trees { Items, Tree }
 
-pub spec data Program { text: List<u8>, nodes: List<Node>, scopes: Scopes }
+pub data Program { text: List<u8>, nodes: List<Node>, scopes: Scopes }
 
 pub spec fn Program.tree_at(self, index: Int) -> Tree {
   decreases (@nodes.size - index, 0)

@@ -25,15 +25,12 @@ pub spec fn are_fragments_of(text: [u8], fragments: [Fragment]) -> Bool {
     }
 }
 
-// Returns none for a text that's refused.
-pub spec fn program_of(text: [u8]) -> Program? {
-  if text.size <= syntax.max_text_bytes
-      and syntax.parse(text) returns tree
-      and scopes.resolve(tree) returns found {
-    Program { text, nodes: tree.nodes, scopes: found }
-  } else {
-    none
-  }
+// Only claims call this. It returns none for a text that's refused.
+pub fn program_of(text: [u8]) -> Program? {
+  if text.size > syntax.max_text_bytes { return none }
+  tree = syntax.parse(text) catch _ { return none }
+  found = scopes.resolve(tree) catch _ { return none }
+  Program { text, nodes: tree.nodes, scopes: found }
 }
 
 // Each fragment's shape is the number of its own tree.
@@ -50,6 +47,7 @@ pub fn intern_program(edit shapes: ShapeTable, text: [u8]) -> List<Fragment> {
   }
 
   claim (old shapes).stored().is_prefix_of(shapes.stored())
+  claim if fails { shapes == old shapes }
 
   tree = syntax.parse(text)
   intern_nodes(edit shapes, tree, scopes.resolve(tree))
