@@ -18,12 +18,7 @@ pub spec fn Program.tree_at(self, index: Int) -> Tree {
     return :list(if role is :clause { :clause } else { :list }, items)
   }
 
-  spelling = if node.token is :quote_mark {
-    "quote".bytes
-  } else {
-    @text.slice(node.start, node.end) else []
-  }
-
+  spelling = @spelling(index)
   match role {
     :binder(_) => :atom(:binder, [])
     :variable(_) => :atom(:variable, [])
@@ -70,6 +65,11 @@ pub spec fn Program.after(self, index: Int) -> Int {
   max(Int(@nodes.get(index)?.after else 0), index + 1)
 }
 
+spec fn Program.spelling(self, index: Int) -> [u8] {
+  node = @nodes.get(index) else return []
+  if node.token is :quote_mark { "quote".bytes } else { @text.slice(node.start, node.end) else [] }
+}
+
 spec fn Program.role(self, index: Int) -> Role { @scopes.roles.get(index) else :as_written }
 
 // Each of these locals once, in the order that they were bound.
@@ -81,4 +81,41 @@ pub spec fn in_order(locals: [u32]) -> [u32] {
   last = locals.last() else return []
   others = in_order(locals[..locals.size - 1])
   others.filter(local => local < last) + [last] + others.filter(local => local > last)
+}
+
+// If two programs' locals resolve alike, their names and the layout change no fragment's tree.
+pub proof fn names_are_ignored(first: Program, second: Program, index: Int) {
+  require differ_only_in_local_names(first, second)
+  decreases (first.nodes.size - index, 0)
+  claim first.tree_at(index) == second.tree_at(index)
+    and first.outer_locals(index) == second.outer_locals(index)
+
+  if 0 <= index < first.nodes.size {
+    numbered = in_order(first.locals_of_items(index + 1, first.after(index)))
+    items_ignore_names(first, second, index + 1, first.after(index), numbered)
+  }
+}
+
+proof fn items_ignore_names(first: Program, second: Program, from: Int, to: Int, numbered: [u32]) {
+  require differ_only_in_local_names(first, second)
+  decreases (first.nodes.size - from, 1)
+  claim first.items(from, to, numbered) == second.items(from, to, numbered)
+  claim first.locals_of_items(from, to) == second.locals_of_items(from, to)
+
+  if 0 <= from < to <= first.nodes.size {
+    names_are_ignored(first, second, from)
+    items_ignore_names(first, second, first.after(from), to, numbered)
+  }
+}
+
+spec fn differ_only_in_local_names(first: Program, second: Program) -> Bool {
+  first.scopes == second.scopes
+    and first.nodes.size == second.nodes.size
+    and every index, node in first.nodes {
+      is_spelled =
+        node.token is not :list | :program and first.role(index) is not :binder(_) | :variable(_)
+      node.token == second.nodes[index].token
+        and node.after == second.nodes[index].after
+        and (not is_spelled or first.spelling(index) == second.spelling(index))
+    }
 }
