@@ -3,7 +3,7 @@
 import cli
 import io
 import system
-import ./classroom { Classroom }
+import ./classroom { Classroom, Submission }
 import ./remarks { Remarks }
 import ./report
 import ./syntax
@@ -82,6 +82,13 @@ fn print_groups(files: [cli.File]) -> u8 {
 }
 
 fn print_remarks(remarks_file: cli.File, files: [cli.File]) -> u8 {
+  // Everyone who was read gets their feedback.
+  claim before print_feedback(submissions, _) {
+    last read_submissions returned outcome and submissions == outcome.0.submissions
+  }
+
+  claim if succeeds and result != could_not_start { print_feedback.calls.size == 1 }
+
   written = io.read_text(remarks_file.path()) catch error {
     warn(error.unquoted())
     return could_not_start
@@ -97,11 +104,18 @@ fn print_remarks(remarks_file: cli.File, files: [cli.File]) -> u8 {
     }
   }
 
-  io.with_stdout(print => {
-    for submission in class.submissions { print(report.feedback(submission, attached)) }
-  })
-
+  print_feedback(class.submissions, attached)
   exit_code
+}
+
+fn print_feedback(submissions: [Submission], attached: Remarks) {
+  claim if succeeds {
+    io.printed() == submissions.flat_map(one => report.feedback(one, attached).bytes)
+  }
+
+  io.with_stdout(print => {
+    for submission in submissions { print(report.feedback(submission, attached)) }
+  })
 }
 
 fn main() -> u8 {
