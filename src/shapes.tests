@@ -114,3 +114,61 @@ test "fragments share a shape just when the model says so, even if every hash co
     }
   }
 }
+
+// Each keeps the brackets balanced, so that the slip gets past the reader.
+type Slip = drop_word | repeat_word | wrap_word | quote_word | use_instead(other: u16)
+type Slips = List<(u16, Slip)> where it.size <= 4
+
+fn with_slips(text: Str, slips: Slips) -> Text {
+  tree = syntax.parse(text)
+  words = tree.nodes.filter(node => node.token is :name | :literal)
+  var written = words.map(word => "{text[word.start..word.end]}")
+  for (choice, slip) in slips {
+    at = Int(choice) % words.size
+    written[at] = match slip {
+      :drop_word => ""
+      :repeat_word => "{written[at]} {written[at]}"
+      :wrap_word => "({written[at]})"
+      :quote_word => "'{written[at]}"
+      :use_instead(other) => written[Int(other) % words.size]
+    }
+  }
+
+  respelled(text, words, written)
+}
+
+fn with_fresh_names(text: Str) -> Text {
+  tree = syntax.parse(text)
+  var words = List<syntax.Node>(), names = List<Text>()
+  for index, role in scopes.resolve(tree).roles {
+    :binder(local) | :variable(local) = role else continue
+    words.push(tree.nodes[index])
+    names.push("fresh{local}")
+  }
+
+  respelled(text, words, names)
+}
+
+fn respelled(text: Str, words: [syntax.Node], spellings: [Text]) -> Text {
+  var rewritten = "", copied = 0
+  for at, word in words {
+    rewritten.add("{text[copied..word.start]} {spellings[at]} ")
+    copied = word.end
+  }
+
+  rewritten + text[copied..]
+}
+
+test "a program with a student's slips is refused, or else keeps its shape when it's renamed" (
+  seed: u32,
+  slips: Slips,
+) {
+  text = with_slips(model.program(seed, 2).text, slips)
+  var shapes = ShapeTable.new()
+  fragments = intern_program(edit shapes, text) catch error {
+    expect error.offset < text.size
+    return
+  }
+
+  expect intern_program(edit shapes, with_fresh_names(text))[0].shape == fragments[0].shape
+}
