@@ -129,6 +129,41 @@ test "a student's control characters don't reach the terminal" with scenarios {
   })
 }
 
+test "nor do those in a file's name" with scenarios {
+  with_tool(() => {
+    write_file("e\x1bd", "1")
+    write_file("f\x1bi", "(")
+    write_file("notes", "e\x1bd: Hm.")
+    expect run_command("groups e\x1bd f\x1bi") == CommandResult {
+      exit_code: 1,
+      stdout: "1 submission in 1 group\n\nGroup 1: 1 submission\n  e\u{fffd}d\n",
+      stderr: "shapes: left out f\u{fffd}i:1:1: this bracket is never closed\n",
+    }
+
+    expect run_command("remarks notes e\x1bd").stdout == "e\u{fffd}d:1:1-1:1: Hm.\n    1\n"
+  })
+}
+
+test "blanks around a remark and after a line of code aren't printed" with scenarios {
+  with_tool(() => {
+    write_file("ed", "(f \t\n 1)")
+    write_file("notes", " ed:   Hm. ")
+    expect run_command("remarks notes ed").stdout == "ed:1:1-2:3: Hm.\n    (f ...\n"
+  })
+}
+
+test "a broken submission is reported by remarks too, and the others still get theirs"
+    with scenarios {
+  with_tool(() => {
+    write_file("notes", "ann:2:6: Is it empty?")
+    expect run_command("remarks notes ann broken bo") == CommandResult {
+      exit_code: 1,
+      stdout: run_command("remarks notes ann bo").stdout,
+      stderr: run_command("groups broken").stderr,
+    }
+  })
+}
+
 test "it needs a command and a file" with scenarios {
   with_tool(() => {
     expect run_command("").exit_code == 2

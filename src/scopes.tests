@@ -43,6 +43,16 @@ test "a quoted name isn't a variable" {
     == "(lambda (#1) 'x (quote (x)) '(lambda (y) y) #1)"
 }
 
+test "a quotation in a cond isn't a clause" {
+  expect numbered("(lambda (x) (cond 'x (x x)))") == "(lambda (#1) (cond 'x (#1 #1)))"
+}
+
+test "a global hides no keyword, and its function's heading isn't part of the body" {
+  expect numbered("(define (define x y) x) (define (f z) z)")
+    == "(define (define #1 #2) #1) (define (f #3) #3)"
+  expect numbered("(define (define) 1)") == "(define (define) 1)"
+}
+
 test "a local hides a keyword, but not a quote mark" {
   expect numbered("(lambda (let x) (let x))") == "(lambda (#1 #2) (#1 #2))"
   expect numbered("(lambda (define x) (define x 1))") == "(lambda (#1 #2) (#1 #2 1))"
