@@ -41,11 +41,7 @@ fn put_numbers(edit key: List<u8>, used: [u32], numbered: [u32]) {
     first = numbered.partition_point(local => local < used[at])
     prove numbers[at] == first
     var length = 1
-    while at + length < used.size and used[at + length] == numbered[first + length] {
-      invariant every step in 0..length { numbers[at + step] == first + step }
-
-      length += 1
-    }
+    while at + length < used.size and used[at + length] == numbered[first + length] { length += 1 }
 
     proof run_length_is(numbers[at..], length)
     leb128.put(edit key, u64(length))

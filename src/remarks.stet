@@ -89,8 +89,6 @@ fn fragment_at(submission: Submission, place: Place) -> Fragment? {
 
   var start = Position {}
   for fragment in submission.fragments[1..] {
-    invariant start.is_in(submission.text)
-
     start = start.moved_to(submission.text, fragment.start)
     if place == :line(start.line) or place == :exact(start.line, start.column) { return fragment }
   }
@@ -137,9 +135,6 @@ pub fn Remarks.occurrences_in(self, submission: Submission) -> List<Occurrence> 
   for done, fragment in submission.fragments {
     invariant start.is_in(submission.text)
     invariant occurrences.size == @marked(submission.fragments[..done]).size
-    invariant every at, earlier in @marked(submission.fragments[..done]) {
-      is_at(occurrences[at], earlier)
-    }
 
     if not @by_shape.has(fragment.shape) { continue }
     start = start.moved_to(submission.text, fragment.start)

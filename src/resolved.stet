@@ -103,6 +103,7 @@ proof fn items_ignore_names(first: Program, second: Program, from: Int, to: Int,
   claim first.locals_of_items(from, to) == second.locals_of_items(from, to)
 
   if 0 <= from < to <= first.nodes.size {
+    // By induction, the first items agree, and so do the rest.
     names_are_ignored(first, second, from)
     items_ignore_names(first, second, first.after(from), to, numbered)
   }

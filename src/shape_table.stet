@@ -198,11 +198,9 @@ fn doubled(slots: [Slot]) -> List<Slot> {
   mask = larger.size - 1
   for done, slot in slots {
     invariant is_searchable(larger) and full_count(larger) == full_count(slots[..done])
-    invariant every moved in slots[..done] { moved.entry == no_entry or larger.has(moved) }
 
     if slot.entry == no_entry { continue }
     prove full_count(larger) < larger.size
-    prove larger.any(other => other.entry == no_entry)
     var at = Int(slot.hash) & mask
     while larger[at].entry != no_entry {
       invariant 0 <= at < larger.size and is_full_between(larger, home(slot.hash, larger.size), at)

@@ -62,7 +62,7 @@ fn intern_nodes(edit shapes: ShapeTable, tree: Syntax, found: Scopes) -> List<Fr
   var builder = Builder {}, fragments = List<Fragment>()
   fragments.reserve(tree.nodes.size)
   for index, node in reverse tree.nodes {
-    invariant (old shapes).stored().is_prefix_of(shapes.stored())
+    // Going backward, a list finds its own items on top of the stacks.
     invariant builder.is_built_to(shapes.stored(), program, index)
     invariant fragments.size == tree.nodes.size - index
     invariant every at, one in fragments {

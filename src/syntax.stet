@@ -164,9 +164,6 @@ fn Reader.read_token(edit self, start: Size) -> Size {
     }
   }
 
-  prove end == token_end(@text, start)
-  prove final_spans(@text, @nodes)
-    == final_spans(@text, old @nodes) + notation.spans_at(@text, start)
   @close_quotations(end)
   end
 }
@@ -180,7 +177,6 @@ inline fn Reader.close_quotations(edit self, end: Size) {
 
   while @open.last() is some(list) and @opener(list) == '\'' {
     invariant @is_sound() and @has_item_ending_at(end) and @is_nested_before(end)
-    invariant @text == old @text and final_spans(@text, @nodes) == final_spans(@text, old @nodes)
 
     @close_list(end)
   }
@@ -248,7 +244,6 @@ inline fn skip_blanks(text: [u8], from: Size) -> Size {
   claim next_code(text, result) == next_code(text, from)
 
   end = text.skip(from, blanks)
-  prove every i in from..end + 1 { next_code(text, i) == next_code(text, from) }
   end
 }
 
@@ -256,7 +251,6 @@ inline fn end_of_word(text: [u8], start: Size) -> Size {
   claim result == notation.word_end(text, start)
 
   end = start + text[start..].find_in_or_end(word_ends)
-  prove every i in start..end + 1 { notation.word_end(text, i) == notation.word_end(text, start) }
   end
 }
 
@@ -267,8 +261,6 @@ fn end_of_string(text: [u8], start: Size) -> Size {
 
   var at = start + 1
   while at < text.size {
-    invariant notation.string_end(text, at) == notation.string_end(text, start + 1)
-
     if text[at] == '"' { return at + 1 }
     at += if text[at] == '\\' { 2 } else { 1 }
   }

@@ -60,6 +60,7 @@ pub proof fn keeps_parts(earlier: [Stored], later: [Stored], items: Items) {
   claim if parts_of(earlier, items) is some(parts) { parts_of(later, items) == parts }
 
   if items is :item(tree, _, rest) {
+    // By induction, the first item keeps its shape, and so do the rest.
     keeps_shape(earlier, later, tree)
     keeps_parts(earlier, later, rest)
   }
