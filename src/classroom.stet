@@ -97,7 +97,8 @@ pub fn Classroom.groups(self) -> List<List<Size>> {
   // A group has everyone with its shape, and nobody with another.
   claim every group in result {
     every index, submission in @submissions {
-      group.has(index) == (submission.shape() == @submissions[group[0]].shape())
+      group.has(index)
+        == (submission.fragments[0].shape == @submissions[group[0]].fragments[0].shape)
     }
   }
 

@@ -71,8 +71,10 @@ spec fn has_name(class: Classroom, name: Str) -> Bool {
 
 fn print_groups(files: [cli.File]) -> u8 {
   claim if succeeds {
-    any read_submissions(_) returned outcome {
-      io.printed() == report.groups(outcome.0).bytes and result == outcome.1
+    any read_submissions(given) returned outcome {
+      identical(given, files)
+        and io.printed() == report.groups(outcome.0).bytes
+        and result == outcome.1
     }
   }
 
@@ -84,10 +86,12 @@ fn print_groups(files: [cli.File]) -> u8 {
 fn print_remarks(remarks_file: cli.File, files: [cli.File]) -> u8 {
   // Everyone who was read gets their feedback.
   claim before print_feedback(submissions, _) {
-    last read_submissions returned outcome and submissions == outcome.0.submissions
+    last read_submissions(given) returned outcome
+      and identical(given, files)
+      and submissions == outcome.0.submissions
   }
 
-  claim if succeeds and result != could_not_start { print_feedback.calls.size == 1 }
+  claim if succeeds { io.read_text failed _ or print_feedback.calls.size == 1 }
 
   written = io.read_text(remarks_file.path()) catch error {
     warn(error.unquoted())
