@@ -7,7 +7,7 @@
 - **When are two fragments equal, if they use variables that are bound outside them?** Taken as: when
   those variables were bound in the same order, whatever else is in scope. So a remark on `(- b a)`
   follows it into a `let`, but isn't copied to `(- a b)`.
-- **What does `(define g 2)` mean in a body that has itself defined a local named `define`?** It could
+- **What does `(define g 2)` mean after its own body has defined a local named `define`?** It could
   be a renamed `(h g 2)` or another definition, and rule 2 forbids grouping it with both. Taken as a
   definition if it's well formed as one and isn't the body's last item, and otherwise as a call. So
   renaming `h` to `define` in `(define h 1) (h g 2) g` isn't a consistent renaming.

@@ -60,9 +60,24 @@ src/syntax.stet reads a program into a flat list of nodes, and src/scopes.stet f
 A thousand submissions of 2 KB each take about 60 ms, and a gigabyte takes a minute. A file can have up to 2 GiB, and needs about 14 times its size in memory, or 40 if it's all brackets. Nesting has no limit, but each level costs time for every variable that's used across it: 50,000 nested `let`s take 3 seconds.
 
 ## What's proved
-- Whatever the hashes are, the table never gives two different keys one number, and a number never changes its meaning. That different trees get different keys is only tested.
-- Every submission that was read is listed under its own tree's number, and under no other. Sorting and printing those groups is only tested.
-- The search for a remark finds every fragment that has its number, and no other. Choosing the fragment that the instructor meant is only tested.
-- Given the bytes where a fragment starts and ends, its lines are counted rightly in that student's text, with any mix of LF, CR LF and CR. Finding those bytes, counting columns and printing are only tested.
+These hold for every input, in a run that doesn't panic or run out of memory.
 
-That renaming locals never changes a group, and that equal trees always share a number, are only tested. The tests compare generated programs with a separate model (src/model.tests), also with a hash under which everything collides. Indexes and arithmetic are checked at run time.
+- **Trees.** Whatever the hashes are, two fragments in a class have the same number exactly when they're the same tree, with the same numbering of variables. src/resolved.stet says what a fragment's tree is, given what src/scopes.stet found.
+- **Renaming.** If two programs differ only in layout and in the names of locals, and their locals resolve alike, they have the same trees. That a renamed program does resolve alike is only tested.
+- **Groups.** Every submission that was read is printed exactly once, in a group that has just those with its number. Members are in the order that they were read, and no group follows a smaller one.
+- **Files.** Every file that's named becomes one submission, or else reading ends with exit code 1. There are as many warnings as files left out. A submission that's refused changes neither the table nor the others.
+- **Fragments.** An accepted submission's fragments are just those that a plain recursive reader (src/notation.stet) finds in its text, each with the same first and last byte.
+- **Remarks.** One that's accepted is attached to the first fragment that starts at its place, or to the whole program. It's printed for every fragment with that number, and for no other, with the line and column of the fragment's first and last character in that student's text. Lines may end with any mix of LF, CR LF and CR.
+
+A few claims call the program's own functions, such as the parser and the formatters, and assume that those return.
+
+## What's only tested
+- All of src/scopes.stet: which names are locals or quoted, where each local is bound and in what order, and which lists are `cond` clauses. So that renaming never changes a group rests on tests, as does the choice of tree for a program.
+- Which texts and remarks are accepted or refused, and whether a word is a name or a literal.
+- Reading the command line or a line of the remarks file, finding the submission that it names, and passing the remarks on to be printed.
+- That a file's name goes with its own text, the order of groups of one size, and the exit code of `remarks`.
+- What a heading, a member's line, a warning or a line of quoted code says, and the replacing of control characters.
+
+The tests compare generated programs with a separate model (src/model.tests), also with a hash under which everything collides. Those programs have top-level and inner definitions, quote marks, both kinds of bracket, and locals that are named as keywords. Some are given a student's slips.
+
+Indexes and arithmetic are checked at run time, and a check that failed would end the whole run. The one that input is known to be able to fail is the table's limit of 4 GiB of distinct keys.
