@@ -164,6 +164,19 @@ test "a broken submission is reported by remarks too, and the others still get t
   })
 }
 
+test "a remark on a file that's left out doesn't move to another with a similar name"
+    with scenarios {
+  with_tool(() => {
+    write_file("late/broken", "(g\n  (cdr ys))")
+    write_file("notes", "broken:2: y needs a value.")
+    expect run_command("remarks notes broken late/broken") == CommandResult {
+      exit_code: 1,
+      stderr: run_command("groups broken").stderr
+        + "shapes: left out notes:1: no submission that was read has that name\n",
+    }
+  })
+}
+
 test "it needs a command and a file" with scenarios {
   with_tool(() => {
     expect run_command("").exit_code == 2
