@@ -253,3 +253,36 @@ test "everyone is printed in the group that the model gives, or reported" (
       == left_out
   })
 }
+
+// Each of these is the end of another, or ends with one.
+const similar_paths: List<Text> = ["x", "a/x", "b/x", "b/a/x", "ba/x"]
+
+type Fate = not_named | sound | broken | missing
+
+test "a remark reaches the file that it names or is reported, whichever files are left out" (
+  fates: [Fate; 5],
+) with scenarios {
+  with_tool(() => {
+    var named = List<Size>()
+    for index, path in similar_paths {
+      if fates[index] is not :not_named { named.push(index) }
+      if fates[index] is :sound { write_file(path, "{index}") }
+      if fates[index] is :broken { write_file(path, "(") }
+    }
+
+    arguments = named.map(index => "{similar_paths[index]}").join(" ")
+    for name in similar_paths {
+      write_file("notes", "{name}: Hm.")
+      result = run_command("remarks notes di {arguments}")
+
+      exact = named.filter(index => similar_paths[index] == name)
+      longer = named.filter(index => similar_paths[index].ends_with("/{name}"))
+      fitting = if exact.is_empty() { longer } else { exact }
+      if fitting is [meant] and fates[meant] is :sound {
+        expect result.stdout == "{similar_paths[meant]}:1:1-1:1: Hm.\n    {meant}\n"
+      } else {
+        expect result.stdout == "" and result.stderr.contains("left out notes:1: ")
+      }
+    }
+  })
+}
