@@ -38,7 +38,7 @@
 - A remark that's placed on a quote mark is about the whole quotation.
 - A remark can't be about a local variable by itself, since that would match every other one.
 - A remark's file has to be among the submissions. Its name may leave out leading folders, if only one
-  submission fits. The location ends at the line's first `: `.
+  file fits, counting those that were left out. The location ends at the line's first `: `.
 - The same words, attached twice to equal fragments, are printed once.
 - A line ends with LF, CR LF or CR, in a submission or in the remarks file.
 - A column counts characters from 1. A tab is one, and a byte-order mark is none.

@@ -13,7 +13,12 @@ pub type Submission {
 
 pub fn Submission.shape(self) -> Shape { @fragments[0].shape }
 
-pub type Classroom { shapes: ShapeTable, pub readonly submissions: List<Submission> }
+// `left_out` has the names of the files that couldn't be read, which a remark may still use.
+pub type Classroom {
+  shapes: ShapeTable,
+  pub readonly submissions: List<Submission> = [],
+  pub readonly left_out: List<Text> = [],
+}
   // Every fragment's shape is the number of its own tree.
   claim every submission in @submissions { submission.is_interned_in(@shapes.stored()) }
 
@@ -48,7 +53,9 @@ pub proof fn shapes_match_trees(
   }
 }
 
-pub fn Classroom.new() -> Classroom { Classroom { shapes: ShapeTable.new(), submissions: [] } }
+pub fn Classroom.new() -> Classroom { Classroom { shapes: ShapeTable.new() } }
+
+pub fn Classroom.leave_out(edit self, name: Str) { @left_out.push(name) }
 
 pub fn Classroom.add(edit self, name: Str, text: [u8]) {
   require text.size <= syntax.max_text_bytes
@@ -63,6 +70,8 @@ pub fn Classroom.add(edit self, name: Str, text: [u8]) {
       and added.name == name
       and added.text == text
   }
+
+  claim @left_out == old @left_out
 
   fragments = shapes.intern_program(edit @shapes, text)
   proof others_keep_shapes(@submissions, (old @shapes).stored(), @shapes.stored())

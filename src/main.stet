@@ -26,9 +26,13 @@ fn warn(message: Str) { Log.line("shapes: {system.unquoted_line(message)}") }
 
 // Returns the submissions that could be read, and the exit code. The others are reported.
 fn read_submissions(files: [cli.File]) -> (Classroom, u8) {
-  // A file is never left out unless the exit code says so, and no name counts twice.
-  claim every file in files { has_name(result.0, file.text()) or result.1 == some_left_out }
+  // Every file is a submission or is known to be left out, and no name counts twice.
+  claim every file in files { has_name(result.0, file.text()) }
   claim result.0.submissions.all_distinct(one => one.name)
+
+  // The exit code says whether any was left out, and each of those has a warning.
+  claim result.1 == if result.0.left_out.is_empty() { 0 } else { some_left_out }
+  claim if succeeds { warn.calls.size == result.0.left_out.size }
 
   // Every file that it tries to read ends as a submission or as a warning.
   claim if succeeds {
@@ -41,9 +45,10 @@ fn read_submissions(files: [cli.File]) -> (Classroom, u8) {
       and (contents == text or contents == byte_order_mark.bytes + text)
   }
 
-  var class = Classroom.new(), names = Set<Text>(), exit_code: u8 = 0
+  var class = Classroom.new(), names = Set<Text>()
   for file in files {
-    invariant every name in names { has_name(class, name) or exit_code == some_left_out }
+    invariant every name in names { has_name(class, name) }
+    invariant warn.calls.size == class.left_out.size
     invariant io.read.calls.size == class.submissions.size + warn.calls.size
 
     if names.has(file.text()) { continue }
@@ -51,22 +56,23 @@ fn read_submissions(files: [cli.File]) -> (Classroom, u8) {
 
     contents = io.read(file.path(), max_bytes: syntax.max_text_bytes) catch error {
       warn("left out {error.unquoted()}")
-      exit_code = some_left_out
+      class.leave_out(file.text())
       continue
     }
 
     text = contents.strip_prefix(byte_order_mark) else contents
     class.add(file.text(), text) catch error {
       warn("left out {report.syntax_error(file.text(), text, error)}")
-      exit_code = some_left_out
+      class.leave_out(file.text())
     }
   }
 
+  exit_code = if class.left_out.is_empty() { 0 } else { some_left_out }
   (class, exit_code)
 }
 
 spec fn has_name(class: Classroom, name: Str) -> Bool {
-  any one in class.submissions { one.name == name }
+  class.left_out.has(name) or any one in class.submissions { one.name == name }
 }
 
 fn print_groups(files: [cli.File]) -> u8 {

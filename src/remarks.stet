@@ -24,7 +24,7 @@ pub fn Remarks.add_line(edit self, class: Classroom, line: Str) {
   (location, some(remark)) = entry.cut_text(": ") else fail Problem.malformed
 
   (file, place) = parse_location(location)
-  @attach(class, submission_named(class.submissions, file), place, remark.trim())
+  @attach(class, submission_named(class, file), place, remark.trim())
 }
 
 fn Remarks.attach(edit self, class: Classroom, submission: Submission, place: Place, remark: Str) {
@@ -63,14 +63,31 @@ fn cut_number(text: Str) -> (Str, Int)? {
   (before, try (try digits).parse_digits(10))
 }
 
-// A name may leave out leading folders, as long as only one submission fits it.
-fn submission_named(submissions: [Submission], name: Str) -> read Submission {
+// A name may leave out leading folders, as long as only one file fits it.
+fn submission_named(class: Classroom, name: Str) -> read Submission {
+  // It's never a guess: no other file could be meant, not even one that was left out.
+  claim if succeeds and result.name != name {
+    fits(result.name, name)
+      and (every other in class.submissions { other == result or not fits(other.name, name) })
+      and every other in class.left_out { not fits(other, name) }
+  }
+
+  submissions = class.submissions
   if submissions.find_where(one => one.name == name) is some(index) { return submissions[index] }
+  if class.left_out.has(name) { fail Problem.unknown_file }
 
   ending = "/{name}"
   index = submissions.find_where(one => one.name.ends_with(ending)) else fail Problem.unknown_file
-  if submissions[index + 1..].any(one => one.name.ends_with(ending)) { fail Problem.ambiguous_file }
+  if submissions[index + 1..].any(one => one.name.ends_with(ending))
+      or class.left_out.any(other => other.ends_with(ending)) {
+    fail Problem.ambiguous_file
+  }
+
   submissions[index]
+}
+
+spec fn fits(path: Str, name: Str) -> Bool {
+  path == name or path.bytes.ends_with("/".bytes + name.bytes)
 }
 
 fn fragment_at(submission: Submission, place: Place) -> Fragment? {
