@@ -49,6 +49,18 @@ test "a remark that can't be placed is refused, and not moved to something nearb
   expect copies(class, each("a:1:10: why?", "a:3:8: why?")) fails Problem.lone_variable
 }
 
+test "a remark on a list that lacks its quote mark isn't copied to lists that are right" {
+  class = class_of([("a", "(f () (1 2))"), ("b", "(f '() '(1 2) (lambda () 1) (let () 2))")])
+  expect copies(class, "a:1:4: Quote it.") == ["a:1:4-1:5"]
+  expect copies(class, "a:1:7: Quote it.") == ["a:1:7-1:11"]
+}
+
+test "a function's heading isn't taken for a call or for a lambda's parameters" {
+  class = class_of([("a", "(main)\n(lambda (a b) 1)"), ("b", "(define (main) (define (g x) 1) g)")])
+  expect copies(class, "a:1: Don't call it.") == ["a:1:1-1:6"]
+  expect copies(class, "a:2:9: Why two?") == ["a:2:9-2:13"]
+}
+
 test "a remark is copied to just the places that the model gives" (seed: u32, choice: u16) {
   programs = List.filled_by(5, student => model.program(Int(seed) * 5 + student, 3))
   var class = Classroom.new()
