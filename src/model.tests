@@ -50,8 +50,11 @@ pub fn program(seed: Int, depth: Int) -> Program {
 
 fn Writer.put(edit self, text: Str, tag: Str = "") { @words.push(Word { text, tag }) }
 
+// Lists that have different purposes are never equal, however alike they look.
+fn Writer.open_list(edit self, purpose: Str) { @put("(", "{purpose}:") }
+
 fn Writer.open(edit self, keyword: Str, scope: List<Int>) {
-  @put("(")
+  @open_list("code")
   @words.push(Word { text: keyword, scope })
 }
 
@@ -88,7 +91,7 @@ fn Writer.definition(edit self, name: Word, outside: List<Int>, siblings: List<I
     @expression(scope, depth)
   } else {
     parameters = @new_variables(form, 2)
-    @put("(")
+    @open_list("heading")
     @words.push(name)
     for id in parameters { @put_binder(id) }
     @put(")")
@@ -109,18 +112,18 @@ fn Writer.expression(edit self, scope: List<Int>, depth: Int) {
     }
     2 => {
       @open("quote", scope)
-      @put(names[@rng.below(names.size)], "quoted:")
+      @datum(depth)
     }
     3 => {
       @open("cond", scope)
-      @put("(", "clause:")
-      for _ in 0..2 { @expression(scope, depth - 1) }
+      @open_list("clause")
+      for _ in 0..@rng.below(3) { @expression(scope, depth - 1) }
       @put(")")
     }
     4 | 5 => {
       parameters = @new_variables(form, 3)
       @open("lambda", scope)
-      @put("(")
+      @open_list("parameters")
       for id in parameters { @put_binder(id) }
       @put(")")
       @body(form, scope + parameters, depth - 1)
@@ -129,12 +132,24 @@ fn Writer.expression(edit self, scope: List<Int>, depth: Int) {
     7 => @let_form("let*", scope, depth - 1)
     8 => @let_form("letrec", scope, depth - 1)
     else => {
-      @put("(")
-      for _ in 0..2 + @rng.below(2) { @expression(scope, depth - 1) }
+      @open_list("code")
+      for _ in 0..@rng.below(4) { @expression(scope, depth - 1) }
     }
   }
 
   @put(")")
+}
+
+fn Writer.datum(edit self, depth: Int) {
+  match @rng.below(if depth == 0 { 2 } else { 4 }) {
+    0 => @put(names[@rng.below(names.size)], "quoted:")
+    1 => @put(literals[@rng.below(literals.size)])
+    else => {
+      @open_list("quoted")
+      for _ in 0..@rng.below(3) { @datum(depth - 1) }
+      @put(")")
+    }
+  }
 }
 
 fn Writer.let_form(edit self, keyword: Str, scope: List<Int>, depth: Int) {
@@ -143,10 +158,10 @@ fn Writer.let_form(edit self, keyword: Str, scope: List<Int>, depth: Int) {
   bound = @new_variables(form, 2)
   @open(keyword, scope)
   for id in loop_name { @put_binder(id) }
-  @put("(")
+  @open_list("bindings")
   var value_scope = if keyword == "letrec" { scope + bound } else { copy scope }
   for id in bound {
-    @put("(")
+    @open_list("binding")
     @put_binder(id)
     @expression(value_scope, depth)
     @put(")")
