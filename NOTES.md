@@ -34,7 +34,9 @@
   above). `'x` is always a quotation. A renaming that hides a keyword or a name in use isn't consistent.
 - Locals count as bound in the order that they come into scope. So the names of a body's definitions or
   a `letrec` come before all that's bound inside it, even if they're written further down.
-- A remark on a call isn't copied to quoted names, a binding or a `cond` clause that looks like it.
+- A remark on a list is copied only to lists with the same purpose. Code, quoted data, a `cond` clause,
+  a function's heading, a `lambda`'s parameters, a `let`'s bindings and one binding all differ. A
+  quoted name differs from an unquoted one, but a number, a string, `#t` or `#f` doesn't.
 - A remark that's placed on a quote mark is about the whole quotation.
 - A remark can't be about a local variable by itself, since that would match every other one.
 - A remark's file has to be among the submissions. Its name may leave out leading folders, if only one

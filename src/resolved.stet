@@ -2,6 +2,7 @@
 // it has to share no code with src/shapes.stet, which is proved against it.
 import ./list_key
 import ./scopes { Role, Scopes }
+import ./shape_table { Kind }
 import ./syntax { Node }
 import ./trees { Items, Tree }
 
@@ -15,7 +16,7 @@ pub spec fn Program.tree_at(self, index: Int) -> Tree {
   if node.token is :list | :program {
     items = @items(index + 1, @after(index), in_order(@locals_of_items(index + 1, @after(index))))
     if node.token is :program { return :list(:program, items) }
-    return :list(if role is :clause { :clause } else { :list }, items)
+    return :list(list_kind(role), items)
   }
 
   spelling = @spelling(index)
@@ -24,6 +25,18 @@ pub spec fn Program.tree_at(self, index: Int) -> Tree {
     :variable(_) => :atom(:variable, [])
     :quoted if node.token is not :literal => :atom(:quoted_name, spelling)
     else => :atom(:word, spelling)
+  }
+}
+
+spec fn list_kind(role: Role) -> Kind {
+  match role {
+    :quoted => :quoted_list
+    :clause => :clause
+    :heading => :heading
+    :parameters => :parameters
+    :bindings => :bindings
+    :binding => :binding
+    else => :list
   }
 }
 

@@ -6,6 +6,10 @@ pub type Role =
   | as_written  // a global name, a literal or an ordinary list
   | quoted
   | clause
+  | heading
+  | parameters
+  | bindings
+  | binding
   | definition            // a define, in a place where one is allowed
   | binder(local: u32)    // a local's name, where it's bound
   | variable(local: u32)  // a use of a local
@@ -115,6 +119,7 @@ fn Resolver.plan_cond(edit self, form: Int) {
 fn Resolver.plan_lambda(edit self, form: Int) {
   parameters = @tree.item(form, 1) else fail @tree.error(:bad_lambda, form)
   if @tree.token(parameters) is not :list { fail @tree.error(:bad_lambda, parameters) }
+  @roles[parameters] = :parameters
   @plan_function(form, parameters + 1, :bad_lambda)
 }
 
@@ -122,7 +127,10 @@ fn Resolver.plan_lambda(edit self, form: Int) {
 fn Resolver.plan_define(edit self, form: Int) {
   if @roles[form] is not :definition { fail @tree.error(:misplaced_define, form) }
   name = defined_name(@tree, form)
-  if @tree.item(form, 1) != name { return @plan_function(form, name + 1, :bad_define) }
+  if @tree.item(form, 1) != name {
+    @roles[name - 1] = :heading
+    return @plan_function(form, name + 1, :bad_define)
+  }
 
   value = @tree.item(form, 2) else fail @tree.error(:bad_define, form)
   if @tree.item(form, 3) is some(extra) { fail @tree.error(:bad_define, extra) }
@@ -156,9 +164,11 @@ fn Resolver.plan_let(edit self, form: Int, timing: Timing) {
   body = tree.item(form, if is_named { 3 } else { 2 }) else fail tree.error(:bad_let, form)
   pairs = if is_named { second + 1 } else { second }
   check_pairs(tree, pairs)
+  @roles[pairs] = :bindings
 
   if timing is :before_all_values { @plan_names(pairs, form) }
   tree.each_item(pairs, pair => {
+    @roles[pair] = :binding
     @steps.push(:scan(pair + 2, tree.after(pair)))
     if timing is :after_its_value { @steps.push(:bind(pair + 1, form, pair)) }
   })

@@ -11,8 +11,13 @@ pub type Kind =
   | quoted_name  // a name that's data
   | binder       // a local variable, where it's bound
   | variable     // a local variable, where it's used
-  | list
-  | clause  // one branch of a cond, which looks like a call but isn't one
+  | list         // a call, or a form such as a let
+  | quoted_list  // a list that's data
+  | clause       // one branch of a cond
+  | heading      // a defined function's name and parameters
+  | parameters   // a lambda's parameters
+  | bindings     // all of a let's bindings
+  | binding      // one of those
   | program
 
 // The key is keys[start..end].
@@ -220,7 +225,7 @@ fn hash_of(kind: Kind, key: [u8], factor: u64) -> u32 {
   claim never panics
   claim terminates
 
-  var state = (u64(key.size) *% 8 +% u64(Int(kind))) *% factor, at = 0
+  var state = (u64(key.size) *% 16 +% u64(Int(kind))) *% factor, at = 0
   while key.size - at > 8 {
     state = folded_product(state ^ key.load_le64(at), factor)
     at += 8

@@ -91,7 +91,12 @@ fn intern_nodes(edit shapes: ShapeTable, tree: Syntax, found: Scopes) -> List<Fr
 
 table kind_of(token: Token, role: Role) -> Kind {
   :program | _            => :program
+  :list    | :quoted      => :quoted_list
   :list    | :clause      => :clause
+  :list    | :heading     => :heading
+  :list    | :parameters  => :parameters
+  :list    | :bindings    => :bindings
+  :list    | :binding     => :binding
   :list    | _            => :list
   _        | :binder(_)   => :binder
   _        | :variable(_) => :variable
