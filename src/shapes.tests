@@ -22,6 +22,15 @@ test "local names, layout, comments and the kind of bracket don't matter" {
   expect match_up("(lambda (a) (lambda (b) b))", "(lambda (a) (lambda (a) a))")
 }
 
+test "a no-break space, as pasted from a web page, is only layout" {
+  expect match_up("(lambda (x) (+\u{a0}x 1))", "(lambda (y) (+\u{a0}y 1))")
+  expect match_up("(f\n\u{a0}\u{a0}(g))", "(f (g))")
+}
+
+test "a no-break space doesn't make two parameters one" {
+  expect not match_up("(lambda (a\u{a0}b) 1)", "(lambda (a) 1)")
+}
+
 test "a variable can be renamed to any keyword that isn't used in its scope" {
   name = each("quote", "cond", "lambda", "define", "let", "let*", "letrec")
   expect match_up("(define (f g x) (g (x) 'x))", "(define (f {name} x) ({name} (x) 'x))")
