@@ -13,7 +13,18 @@ pub data Program { text: Text, renamed: Text, parts: List<Part> }
 const names: List<Text> = ["a", "b", "λ"]
 const keywords: List<Text> = ["quote", "cond", "lambda", "define", "let", "let*", "letrec"]
 const literals: List<Text> = ["1", "\"(;\n\""]
-const gaps: List<Text> = [" ", " ", "\t", "\n", "\r\n  ", "\r", " ; é (\"\n\n"]
+
+const gaps: List<Text> = [
+  " ",
+  " ",
+  "\t",
+  "\n",
+  "\r\n  ",
+  "\r",
+  "\u{a0}",
+  "\u{3000} ",
+  " ; é (\"\n\n",
+]
 
 // `scope` has the locals that could hide this word, if they had its name.
 type Word { text: Text, tag: Text = "", variable: Int? = none, scope: List<Int> = [] }

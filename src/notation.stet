@@ -89,8 +89,13 @@ pub spec fn word_end(text: [u8], at: Int) -> Int {
   match text.get(at) {
     none | some(0..=' ' | 0x7f) => at
     some('(' | ')' | '[' | ']' | '{' | '}' | '"' | ';' | '\'' | '`' | ',' | '|') => at
-    else => word_end(text, at + 1)
+    else => if space_size(text, at) > 0 { at } else { word_end(text, at + 1) }
   }
+}
+
+// The size of the character at `at` if Unicode calls it white space, and otherwise 0.
+pub spec fn space_size(text: [u8], at: Int) -> Int {
+  if text.decode_char(at) is some((character, size)) and character.is_space() { size } else { 0 }
 }
 
 // Passes over blanks and comments.
@@ -101,7 +106,7 @@ pub spec fn next_code(text: [u8], at: Int) -> Int {
   match text.get(at) {
     some(' ' | '\t' | '\r' | '\n' | 0x0c) => next_code(text, at + 1)
     some(';') => next_code(text, line_end(text, at + 1))
-    else => at
+    else => if space_size(text, at) > 0 { next_code(text, at + space_size(text, at)) } else { at }
   }
 }
 

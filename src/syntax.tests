@@ -21,6 +21,18 @@ test "a quote mark takes just the next item" {
   expect texts_of_nodes("''(a) b")[1..] == ["''(a)", "'", "'(a)", "'", "(a)", "a", "b"]
 }
 
+test "each of Unicode's spaces separates words, and nothing else outside ASCII does" {
+  for code in 0..0x1_0100 {
+    character = Char.of(u32(code)) else continue
+    text = "{character}a{character}b{character}"
+    if character.is_space() {
+      expect texts_of_nodes(text)[1..] == ["a", "b"]
+    } else if code > 0x7f {
+      expect texts_of_nodes(text)[1..] == [text]
+    }
+  }
+}
+
 test "literals are told from names" {
   literal = each("0", "-12", "+1.5", ".5", "1/2", "#t", "#f", `""`)
   expect parse(literal).nodes[1].token == :literal
