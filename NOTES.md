@@ -28,6 +28,8 @@
   in one place (`let*` may), or has a `define` that's neither at the top level nor directly in a body.
 - Scheme's other notation is refused: a lone dot, `` ` ``, `,`, `|`, braces, and a word that starts with
   `#` other than `#t` and `#f`.
+- All of Unicode's white space separates words, so a no-break space does. A zero-width space isn't
+  white space, and is part of a name.
 - Global names, numbers and strings are compared by their spelling, so `1.0` isn't `1`. The order of
   definitions counts.
 - A local may have a keyword's name, and then hides it, except from the definitions beside its own (see

@@ -95,16 +95,21 @@ pub spec fn word_end(text: [u8], at: Int) -> Int {
 
 // The size of the character at `at` if Unicode calls it white space, and otherwise 0.
 pub spec fn space_size(text: [u8], at: Int) -> Int {
-  if text.decode_char(at) is some((character, size)) and character.is_space() { size } else { 0 }
+  match (text.get(at) else 0, text.get(at + 1) else 0, text.get(at + 2) else 0) {
+    ('\t'..='\r' | ' ', _, _) => 1
+    (0xc2, 0x85 | 0xa0, _) => 2
+    (0xe2, 0x80, 0x80..=0x8a | 0xa8 | 0xa9 | 0xaf) => 3
+    (0xe1, 0x9a, 0x80) | (0xe2, 0x81, 0x9f) | (0xe3, 0x80, 0x80) => 3
+    else => 0
+  }
 }
 
 // Passes over blanks and comments.
 pub spec fn next_code(text: [u8], at: Int) -> Int {
   decreases text.size - at
-  claim result >= at and text.get(result) is not some(' ' | '\t' | '\r' | '\n' | 0x0c | ';')
+  claim result >= at and space_size(text, result) == 0 and text.get(result) != ';'
 
   match text.get(at) {
-    some(' ' | '\t' | '\r' | '\n' | 0x0c) => next_code(text, at + 1)
     some(';') => next_code(text, line_end(text, at + 1))
     else => if space_size(text, at) > 0 { next_code(text, at + space_size(text, at)) } else { at }
   }

@@ -53,7 +53,6 @@ pub table Mistake  | message: Str {
 
 pub data SyntaxError { mistake: Mistake, offset: Size }
 
-const blanks = ascii_set(" \t\r\n\x0c")
 pub const line_ends = ascii_set("\r\n")
 const word_ends = ascii_set_where(c => c <= ' ' or c == 0x7f or "()[]\{}\";'`,|".has(c))
 
@@ -226,6 +225,7 @@ fn Reader.close_bracket(edit self, opener: u8, offset: Size) {
 }
 
 fn skip_blanks_and_comments(text: [u8], from: Size) -> Size {
+  proved require from <= text.size
   claim result == next_code(text, from) and result <= text.size
 
   var at = skip_blanks(text, from)
@@ -241,16 +241,36 @@ fn skip_blanks_and_comments(text: [u8], from: Size) -> Size {
 }
 
 inline fn skip_blanks(text: [u8], from: Size) -> Size {
-  claim next_code(text, result) == next_code(text, from)
+  claim next_code(text, result) == next_code(text, from) and notation.space_size(text, result) == 0
 
-  end = text.skip(from, blanks)
-  end
+  var at = from
+  loop {
+    invariant next_code(text, at) == next_code(text, from)
+
+    size = blank_size(text, at)
+    if size == 0 { return at }
+    at += size
+  }
+}
+
+// Code that's pasted from a web page or a document often has spaces from outside ASCII.
+inline fn blank_size(text: [u8], at: Size) -> Size {
+  claim result == notation.space_size(text, at)
+
+  byte = text.get(at) else return 0
+  if byte < 0x80 {
+    return if Char(byte).is_space() { 1 } else { 0 }
+  }
+
+  (character, size) = text.decode_char(at) else return 0
+  if character.is_space() { size } else { 0 }
 }
 
 inline fn end_of_word(text: [u8], start: Size) -> Size {
   claim result == notation.word_end(text, start)
 
-  end = start + text[start..].find_in_or_end(word_ends)
+  var end = start
+  while end < text.size and not word_ends.has(text[end]) and blank_size(text, end) == 0 { end += 1 }
   end
 }
 
