@@ -46,6 +46,7 @@ pub type ShapeTable { keys: List<u8>, entries: List<Entry>, slots: List<Slot>, h
   claim full_count(@slots) == @entries.size <= @slots.size / 2
   // Every tree has a slot, which a search for its hash will reach.
   claim is_searchable(@slots) and @entries.size <= no_entry
+  claim every slot in @slots { slot.entry == no_entry or slot.entry < @entries.size }
   claim every number, entry in @entries {
     any slot in @slots {
       slot.entry == number and slot.hash == hash_of(entry.kind, key_of(entry, @keys), @hash_factor)
@@ -144,6 +145,9 @@ pub fn ShapeTable.intern(edit self, kind: Kind, key: [u8]) -> Shape {
   claim (old self).stored().is_prefix_of(@stored()) and number_in(@stored(), kind, key) == result
   claim terminates
 
+  // Apart from memory, its only limit is that each tree needs a number.
+  claim never panics except [out_of_numbers]
+
   hash = hash_of(kind, key, @hash_factor)
   mask = @slots.size - 1
   var at = Int(hash) & mask
@@ -170,8 +174,8 @@ pub fn ShapeTable.intern(edit self, kind: Kind, key: [u8]) -> Shape {
 
   prove every entry in @entries { entry.kind != kind or key_of(entry, @keys) != key }
 
+  if @entries.size == no_entry { out_of_numbers() }
   added = u32(@entries.size)
-  if added == no_entry { panic("the table has run out of numbers") }
   start = u32(@keys.size)
   @keys.extend(key)
   @entries.push(Entry { kind, start, end: u32(@keys.size) })
@@ -186,6 +190,8 @@ pub fn ShapeTable.intern(edit self, kind: Kind, key: [u8]) -> Shape {
   Shape(added)
 }
 
+fn out_of_numbers() -> never { panic("the table has run out of numbers") }
+
 inline fn next_slot(at: Int, slot_count: Size) -> Int {
   proved require is_power_of_two(slot_count) and 0 <= at < slot_count
   claim result == if at + 1 < slot_count { at + 1 } else { 0 }
@@ -198,6 +204,7 @@ fn doubled(slots: [Slot]) -> List<Slot> {
   claim is_searchable(result)
   claim result.size == 2 * slots.size and full_count(result) == full_count(slots)
   claim every slot in slots { slot.entry == no_entry or result.has(slot) }
+  claim every slot in result { slot.entry == no_entry or slots.has(slot) }
 
   var larger = List.filled(2 * slots.size, empty_slot)
   mask = larger.size - 1
