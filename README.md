@@ -80,4 +80,4 @@ A few claims call the program's own functions, such as the parser and the format
 
 The tests compare generated programs with a separate model (src/model.tests), also with a hash under which everything collides. Those programs have top-level and inner definitions, quote marks, both kinds of bracket, and locals that are named as keywords. Some are given a student's slips.
 
-Indexes and arithmetic are checked at run time, and a check that failed would end the whole run. The one that input is known to be able to fail is the table's limit of 4 GiB of distinct keys.
+Adding to the table is proved not to panic until it holds 4 billion distinct fragments. Elsewhere, indexes and arithmetic are checked at run time. No input is known to fail such a check, but that or running out of memory would end the whole run.

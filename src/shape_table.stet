@@ -21,7 +21,7 @@ pub type Kind =
   | program
 
 // The key is keys[start..end].
-type Entry { kind: Kind, start: u32, end: u32 }
+type Entry { kind: Kind, start: Size, end: Size }
 
 // A slot keeps the hash, so that a search passes other entries, and the table grows, without
 // reading their keys.
@@ -176,9 +176,9 @@ pub fn ShapeTable.intern(edit self, kind: Kind, key: [u8]) -> Shape {
 
   if @entries.size == no_entry { out_of_numbers() }
   added = u32(@entries.size)
-  start = u32(@keys.size)
+  start = @keys.size
   @keys.extend(key)
-  @entries.push(Entry { kind, start, end: u32(@keys.size) })
+  @entries.push(Entry { kind, start, end: @keys.size })
   prove every number, entry in old @entries {
     key_of(@entries[number], @keys) == key_of(entry, old @keys)
   }
