@@ -33,5 +33,11 @@ expect_text out '1 submission in 1 group'
 expect_text err 'left out missing: no such file or folder'
 expect_text err 'left out folder: '
 
+on_full_disk() { "$@" > /dev/full; }
+expect_exit 3 on_full_disk "$PROGRAM" groups ann.scm bo.scm
+expect_text err 'the disk is full'
+expect_exit 3 on_full_disk "$PROGRAM" remarks remarks.txt ann.scm missing
+expect_text err 'the disk is full'
+
 expect_exit 0 "$PROGRAM" --help
 expect_text out usage
