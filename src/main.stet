@@ -19,6 +19,7 @@ type Files = List<cli.File> where it.size > 0
 
 const some_left_out: u8 = 1
 const could_not_start: u8 = 2
+const output_lost: u8 = 3
 
 const byte_order_mark = "\u{feff}"
 
@@ -129,6 +130,10 @@ fn print_feedback(submissions: [Submission], attached: Remarks) {
 }
 
 fn main() -> u8 {
+  // A failure that escaped would exit with 1, which says that the rest was printed.
+  claim succeeds
+  claim if io.with_stdout failed _ { succeeds and result == output_lost }
+
   command = cli.read<Command>("shapes") catch error { return cli.report(error) }
   match command {
     :groups(files) => print_groups(files)
