@@ -41,7 +41,7 @@ Each copy gives the fragment's first and last line and column, and quotes the st
 
 Locals that are bound outside a fragment match any locals that were bound in the same order. So `(car xs)` matches the `car` of any local, but in `(lambda (a b) …)`, `(- a b)` matches neither `(- b a)` nor `(- a a)`.
 
-A submission that can't be read, or a remark that can't be placed, is reported on standard error and left out. The rest are still printed, and the exit code is 1. It's 2 for a wrong command line, or a remarks file that can't be read.
+A submission that can't be read, or a remark that can't be placed, is reported on standard error and left out. The rest are still printed, and the exit code is 1. It's 2 for a wrong command line, or a remarks file that can't be read, and 3 if the output couldn't all be written.
 
 ## The language
 It's a small part of Scheme, in UTF-8: names, numbers, `"strings"`, `#t`, `#f`, `; comments`, and lists in `( )` or `[ ]`. These forms are known, and any other list is read as a call, which binds nothing.

@@ -129,14 +129,21 @@ fn print_feedback(submissions: [Submission], attached: Remarks) {
   })
 }
 
+fn run(command: Command) -> u8 {
+  match command {
+    :groups(files) => print_groups(files)
+    :remarks(remarks_file, files) => print_remarks(remarks_file, files)
+  }
+}
+
 fn main() -> u8 {
   // A failure that escaped would exit with 1, which says that the rest was printed.
   claim succeeds
   claim if io.with_stdout failed _ { succeeds and result == output_lost }
 
   command = cli.read<Command>("shapes") catch error { return cli.report(error) }
-  match command {
-    :groups(files) => print_groups(files)
-    :remarks(remarks_file, files) => print_remarks(remarks_file, files)
+  run(command) catch error {
+    warn(error.unquoted())
+    output_lost
   }
 }
