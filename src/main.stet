@@ -100,6 +100,9 @@ fn print_remarks(remarks_file: cli.File, files: [cli.File]) -> u8 {
 
   claim if succeeds { io.read_text failed _ or print_feedback.calls.size == 1 }
 
+  // A remark that's refused is never passed over with exit code 0.
+  claim if succeeds and Remarks.add_line failed _ { result == some_left_out }
+
   written = io.read_text(remarks_file.path()) catch error {
     warn(error.unquoted())
     return could_not_start

@@ -32,7 +32,7 @@ fn Remarks.attach(edit self, class: Classroom, submission: Submission, place: Pl
   claim if succeeds {
     fragment_at(submission, place) is some(fragment)
       and @by_shape.get(fragment.shape) is some(kept)
-      and kept.has(remark)
+      and kept == with_remark((old @by_shape).get(fragment.shape) else [], remark)
       and every other: Shape {
         other == fragment.shape or @by_shape.get(other) == (old @by_shape).get(other)
       }
@@ -43,11 +43,18 @@ fn Remarks.attach(edit self, class: Classroom, submission: Submission, place: Pl
     @by_shape.get(shape) is some(kept) and earlier.is_prefix_of(kept)
   }
 
+  // It's refused only if no fragment is there, or just a local's name.
+  claim succeeds
+    == (fragment_at(submission, place) is some(found) and not class.is_lone_variable(found.shape))
   claim if fails { identical(self, old self) }
 
   fragment = fragment_at(submission, place) else fail Problem.no_fragment
   if class.is_lone_variable(fragment.shape) { fail Problem.lone_variable }
   @by_shape.get_or_insert(fragment.shape, []).push_unique(remark)
+}
+
+spec fn with_remark(earlier: [Text], remark: Str) -> [Text] {
+  if earlier.has(remark) { earlier } else { earlier + [remark] }
 }
 
 type Place = whole_file | line(Int) | exact(line: Int, column: Int)
