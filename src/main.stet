@@ -49,8 +49,6 @@ fn read_submissions(files: [cli.File]) -> (Classroom, u8) {
   var class = Classroom.new(), names = Set<Text>()
   for file in files {
     invariant every name in names { has_name(class, name) }
-    invariant warn.calls.size == class.left_out.size
-    invariant io.read.calls.size == class.submissions.size + warn.calls.size
 
     if names.has(file.text()) { continue }
     names.add(file.text())

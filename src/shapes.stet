@@ -64,7 +64,11 @@ fn intern_nodes(edit shapes: ShapeTable, tree: Syntax, found: Scopes) -> List<Fr
   for index, node in reverse tree.nodes {
     // Going backward, a list finds its own items on top of the stacks.
     invariant builder.is_built_to(shapes.stored(), program, index)
+
+    // Each node that's done has its fragment, with the last node's first.
     invariant fragments.size == tree.nodes.size - index
+
+    // Those have their own trees' shapes.
     invariant every at, one in fragments {
       trees.shape_of(shapes.stored(), program.tree_at(tree.nodes.size - 1 - at)) == one.shape
     }
