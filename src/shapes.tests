@@ -66,6 +66,7 @@ test "everything else does matter" {
   expect not match_up("(define (f) 1)", "(define (g) 1)")
   expect not match_up("(a (b) c)", "(a (b c))")
   expect not match_up("a b", "(a b)")
+  expect not match_up("()", each("(())", "() ()"))
   expect not match_up("1", `"1"`)
 }
 
@@ -131,6 +132,8 @@ type Slips = List<(u16, Slip)> where it.size <= 4
 fn with_slips(text: Str, slips: Slips) -> Text {
   tree = syntax.parse(text)
   words = tree.nodes.filter(node => node.token is :name | :literal)
+  if words.is_empty() { return text }
+
   var written = words.map(word => "{text[word.start..word.end]}")
   for (choice, slip) in slips {
     at = Int(choice) % words.size
