@@ -2,6 +2,15 @@
 
 ## Open questions
 - **Which teaching language?** SPEC.md doesn't define one. This reads a small part of Scheme.
+- **Should `do`, `case`, `λ`, `letrec*` and the like be known, or refused?** They're read as calls, with
+  no warning. So renaming a `do` loop's variable changes the group, and a label in a `case` that's
+  spelled like a local is taken for that local, which can merge two different programs.
+- **Should there be a limit on a submission's size or nesting?** There's only 2 GiB for a file, and time
+  can grow with the square of a file that's made to be slow. 20,000 variables inside 200,000 brackets
+  (0.7 MB) take 13 seconds, and 100,000 strings with one hash (1.8 MB) take 25.
+- **Does the remarks file need a way to quote a file's name?** It has none. A name with `: ` in it can't
+  be written, and one that starts with `#` makes the line a comment, unless a folder comes first. One
+  that ends like `bo-10:30` needs both a line and a column, or it's read as a place in `bo-10`.
 - **Is a top-level helper's name a local variable?** Taken as no, since an exercise asks for its
   functions by name. Two submissions that name a top-level helper differently are in different groups.
 - **When are two fragments equal, if they use variables that are bound outside them?** Taken as: when
@@ -30,8 +39,8 @@
   `#` other than `#t` and `#f`.
 - All of Unicode's white space separates words, so a no-break space does. A zero-width space isn't
   white space, and is part of a name.
-- Global names, numbers and strings are compared by their spelling, so `1.0` isn't `1`. The order of
-  definitions counts.
+- Global names, numbers and strings are compared by their spelling, so `1.0` isn't `1`, and a CR LF
+  inside a string isn't an LF. The order of definitions counts.
 - A local may have a keyword's name, and then hides it, except from the definitions beside its own (see
   above). `'x` is always a quotation. A renaming that hides a keyword or a name in use isn't consistent.
 - Locals count as bound in the order that they come into scope. So the names of a body's definitions or

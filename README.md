@@ -44,7 +44,7 @@ Locals that are bound outside a fragment match any locals that were bound in the
 A submission that can't be read, or a remark that can't be placed, is reported on standard error and left out. The rest are still printed, and the exit code is 1. It's 2 for a wrong command line, or a remarks file that can't be read, and 3 if the output couldn't all be written.
 
 ## The language
-It's a small part of Scheme, in UTF-8: names, numbers, `"strings"`, `#t`, `#f`, `; comments`, and lists in `( )` or `[ ]`. These forms are known, and any other list is read as a call, which binds nothing.
+It's a small part of Scheme, in UTF-8: names, numbers, `"strings"`, `#t`, `#f`, `; comments`, and lists in `( )` or `[ ]`. These forms are known, and any other list is read as a call, which binds and quotes nothing. That includes Scheme's `do` and `case`.
 
     (define NAME VALUE)                 (let ((NAME VALUE) ...) BODY ...)
     (define (NAME NAME ...) BODY ...)   (let NAME ((NAME VALUE) ...) BODY ...)
@@ -57,7 +57,7 @@ A `define` at the top level is global, and its name counts. One in a body is loc
 ## How it works
 src/syntax.stet reads a program into a flat list of nodes, and src/scopes.stet finds each local's binder. src/shapes.stet numbers the variables and interns each subtree in the hash table of src/shape_table.stet. From there on, a fragment is one 32-bit number.
 
-A thousand submissions of 2 KB each take about 60 ms, and a gigabyte takes a minute. A file can have up to 2 GiB, and needs about 14 times its size in memory, or 40 if it's all brackets. Nesting has no limit, but each level costs time for every variable that's used across it: 50,000 nested `let`s take 3 seconds.
+A thousand submissions of 2 KB each take about 60 ms, and a gigabyte takes a minute. A file can have up to 2 GiB, and needs about 14 times its size in memory, or 40 if it's all brackets. Nesting has no limit, but each level costs time for every variable that's used across it: 50,000 nested `let`s take 3 seconds. So a file that's made to be slow can hold up a run (see NOTES.md).
 
 ## What's proved
 These hold for every input, in a run that doesn't panic or run out of memory.
@@ -65,19 +65,21 @@ These hold for every input, in a run that doesn't panic or run out of memory.
 - **Trees.** Whatever the hashes are, two fragments in a class have the same number exactly when they're the same tree, with the same numbering of variables. src/resolved.stet says what a fragment's tree is, given what src/scopes.stet found.
 - **Renaming.** If two programs differ only in layout and in the names of locals, and their locals resolve alike, they have the same trees. That a renamed program does resolve alike is only tested.
 - **Groups.** Every submission that was read is printed exactly once, in a group that has just those with its number. Members are in the order that they were read, and no group follows a smaller one.
-- **Files.** Every file that's named becomes one submission, or else reading ends with exit code 1. There are as many warnings as files left out. A submission that's refused changes neither the table nor the others.
+- **Files.** Every file that's named becomes one submission, or is left out. Reading ends with exit code 1 just when some were left out, and gives that many warnings. A submission that's refused changes neither the table nor the others.
 - **Fragments.** An accepted submission's fragments are just those that a plain recursive reader (src/notation.stet) finds in its text, each with the same first and last byte.
 - **Remarks.** One that's accepted is attached to the first fragment that starts at its place, or to the whole program. It's printed for every fragment with that number, and for no other, with the line and column of the fragment's first and last character in that student's text. Lines may end with any mix of LF, CR LF and CR.
+- **Names in remarks.** A shortened name is accepted only if no other file fits it, even one that was left out.
+- **Exit codes.** If writing the output fails, the code is 3, though a closed pipe just ends the run with 141. Otherwise, it's 1 if a remark was refused.
 
 A few claims call the program's own functions, such as the parser and the formatters, and assume that those return.
 
 ## What's only tested
-- All of src/scopes.stet: which names are locals or quoted, where each local is bound and in what order, and which lists are `cond` clauses. So that renaming never changes a group rests on tests, as does the choice of tree for a program.
+- All of src/scopes.stet: which names are locals or quoted, where each local is bound and in what order, and what each list is for. So that renaming never changes a group rests on tests, as does the choice of tree for a program.
 - Which texts and remarks are accepted or refused, and whether a word is a name or a literal.
-- Reading the command line or a line of the remarks file, finding the submission that it names, and passing the remarks on to be printed.
-- That a file's name goes with its own text, the order of groups of one size, and the exit code of `remarks`.
+- Reading the command line or a line of the remarks file, and passing the remarks on to be printed.
+- That a file's name goes with its own text, the order of groups of one size, and the other exit codes of `remarks`.
 - What a heading, a member's line, a warning or a line of quoted code says, and the replacing of control characters.
 
-The tests compare generated programs with a separate model (src/model.tests), also with a hash under which everything collides. Those programs have top-level and inner definitions, quote marks, both kinds of bracket, and locals that are named as keywords. Some are given a student's slips.
+The tests compare generated programs with a separate model (src/model.tests), also with a hash under which everything collides. Those programs have top-level and inner definitions, quoted and empty lists, both kinds of bracket, spaces from outside ASCII, and locals that are named as keywords. Some are given a student's slips. slow/huge.sh, which is run by hand, tries a class of over 4 GiB.
 
 Adding to the table is proved not to panic until it holds 4 billion distinct fragments. Elsewhere, indexes and arithmetic are checked at run time. No input is known to fail such a check, but that or running out of memory would end the whole run.
