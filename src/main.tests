@@ -38,6 +38,32 @@ test "the largest group is first, and ties keep their order" with scenarios {
   })
 }
 
+// Groups these programs, as the files a.scm, b.scm and so on.
+fn run_groups(programs: [Str]) -> CommandResult {
+  var command = "groups"
+  for at, program in programs {
+    name = "{Char(u8('a' + at))}.scm"
+    write_file(name, program)
+    command.add(" {name}")
+  }
+
+  run_command(command)
+}
+
+test "a case's label isn't taken for a local that's spelled like it" with scenarios {
+  with_tool(() => {
+    expect run_groups([
+      "(define (f a x) (case x ((a) 1) (else 2)))\n",
+      "(define (f b x) (case x ((b) 1) (else 2)))\n",
+      "(define (f z y) (case y [(a) 1] [else 2]))\n",
+    ])
+      == CommandResult {
+        stdout: "3 submissions in 2 groups\n\nGroup 1: 2 submissions\n  a.scm\n  c.scm\n"
+          + "\nGroup 2: 1 submission\n  b.scm\n",
+      }
+  })
+}
+
 test "a broken or missing file is reported, and changes nothing for the others" with scenarios {
   with_tool(() => {
     expect run_command("groups ann broken gone bo") == CommandResult {
