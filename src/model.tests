@@ -11,7 +11,11 @@ pub data Program { text: Text, renamed: Text, parts: List<Part> }
 
 // With so few names, they often hide each other, and are often global too.
 const names: List<Text> = ["a", "b", "λ"]
-const keywords: List<Text> = ["quote", "cond", "lambda", "define", "let", "let*", "letrec"]
+
+const keywords: List<Text> = [
+  "quote", "cond", "lambda", "define", "let", "let*", "letrec", "case", "else",
+]
+
 const literals: List<Text> = ["1", "\"(;\n\""]
 
 const gaps: List<Text> = [
@@ -114,7 +118,7 @@ fn Writer.definition(edit self, name: Word, outside: List<Int>, siblings: List<I
 
 fn Writer.expression(edit self, scope: List<Int>, depth: Int) {
   form = @words.size
-  match @rng.below(if depth == 0 { 2 } else { 12 }) {
+  match @rng.below(if depth == 0 { 2 } else { 13 }) {
     0 if @rng.chance(0.3) => return @put(literals[@rng.below(literals.size)])
     0 | 1 => {
       name = names[@rng.below(names.size)]
@@ -142,6 +146,7 @@ fn Writer.expression(edit self, scope: List<Int>, depth: Int) {
     6 => @let_form("let", scope, depth - 1)
     7 => @let_form("let*", scope, depth - 1)
     8 => @let_form("letrec", scope, depth - 1)
+    9 => @case_form(scope, depth - 1)
     else => {
       @open_list("code")
       for _ in 0..@rng.below(4) { @expression(scope, depth - 1) }
@@ -153,13 +158,33 @@ fn Writer.expression(edit self, scope: List<Int>, depth: Int) {
 
 fn Writer.datum(edit self, depth: Int) {
   match @rng.below(if depth == 0 { 2 } else { 4 }) {
+    0 if @rng.chance(0.3) => @put(keywords[@rng.below(keywords.size)], "quoted:")
     0 => @put(names[@rng.below(names.size)], "quoted:")
     1 => @put(literals[@rng.below(literals.size)])
-    else => {
-      @open_list("quoted")
-      for _ in 0..@rng.below(3) { @datum(depth - 1) }
-      @put(")")
+    else => @data_list("quoted", depth - 1)
+  }
+}
+
+fn Writer.data_list(edit self, purpose: Str, depth: Int) {
+  @open_list(purpose)
+  if @rng.chance(0.2) { @put("quote", "quoted:") }
+  for _ in 0..@rng.below(3) { @datum(depth) }
+  @put(")")
+}
+
+fn Writer.case_form(edit self, scope: List<Int>, depth: Int) {
+  @open("case", scope)
+  @expression(scope, depth)
+  for _ in 0..1 + @rng.below(2) {
+    @open_list("case clause")
+    if @rng.chance(0.3) {
+      @words.push(Word { text: "else", scope })
+    } else {
+      @data_list("labels", depth)
     }
+
+    for _ in 0..1 + @rng.below(2) { @expression(scope, depth) }
+    @put(")")
   }
 }
 
@@ -245,9 +270,8 @@ fn Writer.spellings(edit self) -> List<Text> {
   var spellings = @words.map(word => "{word.text}")
   for first, word in @words {
     if word.text != "(" or @rng.chance(0.6) { continue }
-    head = @words[first + 1]
     last = @last_word_of(first)
-    if head.text == "quote" and head.variable is none {
+    if @is_quotation(first, last) {
       (spellings[first], spellings[first + 1], spellings[last]) = ("'", "", "")
     } else {
       (spellings[first], spellings[last]) = ("[", "]")
@@ -255,6 +279,14 @@ fn Writer.spellings(edit self) -> List<Text> {
   }
 
   spellings
+}
+
+fn Writer.is_quotation(self, first: Int, last: Int) -> Bool {
+  head = @words[first + 1]
+  head.text == "quote"
+    and head.variable is none
+    and first + 2 < last
+    and @last_word_of(first + 2) + 1 == last
 }
 
 fn place_of_last_character(text: Str) -> Text {
