@@ -2,9 +2,8 @@
 
 ## Open questions
 - **Which teaching language?** SPEC.md doesn't define one. This reads a small part of Scheme.
-- **Should `do`, `case`, `λ`, `letrec*` and the like be known, or refused?** They're read as calls, with
-  no warning. So renaming a `do` loop's variable changes the group, and a label in a `case` that's
-  spelled like a local is taken for that local, which can merge two different programs.
+- **Should `do`, `λ`, `letrec*` and the like be known, or refused?** They're read as calls, with no
+  warning. So renaming a `do` loop's variable changes the group.
 - **Should there be a limit on a submission's size or nesting?** There's only 2 GiB for a file, and time
   can grow with the square of a file that's made to be slow. 20,000 variables inside 200,000 brackets
   (0.7 MB) take 13 seconds, and 100,000 strings with one hash (1.8 MB) take 25.
@@ -28,17 +27,21 @@
 4. Every copied remark points to the right lines in that student's original text.
 5. No submission is lost: each is in exactly one group, or is reported as left out. A broken one never
    spoils the results for the others.
+6. Programs whose `case` labels differ are never in one group.
 
 ## Other rules
 - The largest group is first. Ties, a group's members and the copied remarks follow the command line's
   order. Within a file, remarks are in the order that their fragments start.
 - A path that's given twice, spelled the same way, counts once.
-- A file with no code, or with a malformed binding form, is left out. So is one that binds a name twice
+- A file with no code, or with a malformed form, is left out. So is one that binds a name twice
   in one place (`let*` may), or has a `define` that's neither at the top level nor directly in a body.
 - Scheme's other notation is refused: a lone dot, `` ` ``, `,`, `|`, braces, and a word that starts with
   `#` other than `#t` and `#f`.
 - All of Unicode's white space separates words, so a no-break space does. A zero-width space isn't
   white space, and is part of a name.
+- A `case` has one or more clauses, each with one or more expressions, and no body. Its labels are
+  quoted data, so a list of them that's written `'a` is `(quote a)`. Any clause may start with `else`,
+  but if a local hides that word, the clause is malformed.
 - Global names, numbers and strings are compared by their spelling, so `1.0` isn't `1`, and a CR LF
   inside a string isn't an LF. The order of definitions counts.
 - A local may have a keyword's name, and then hides it, except from the definitions beside its own (see
@@ -46,8 +49,9 @@
 - Locals count as bound in the order that they come into scope. So the names of a body's definitions or
   a `letrec` come before all that's bound inside it, even if they're written further down.
 - A remark on a list is copied only to lists with the same purpose. Code, quoted data, a `cond` clause,
-  a function's heading, a `lambda`'s parameters, a `let`'s bindings and one binding all differ. A
-  quoted name differs from an unquoted one, but a number, a string, `#t` or `#f` doesn't.
+  a `case` clause, its labels, a function's heading, a `lambda`'s parameters, a `let`'s bindings and
+  one binding all differ. A quoted name differs from an unquoted one, but a number, a string, `#t` or
+  `#f` doesn't.
 - A remark that's placed on a quote mark is about the whole quotation.
 - A remark can't be about a local variable by itself, since that would match every other one.
 - A remark's file has to be among the submissions. Its name may leave out leading folders, if only one

@@ -32,6 +32,8 @@ spec fn list_kind(role: Role) -> Kind {
   match role {
     :quoted => :quoted_list
     :clause => :clause
+    :case_clause => :case_clause
+    :labels => :labels
     :heading => :heading
     :parameters => :parameters
     :bindings => :bindings

@@ -6,6 +6,8 @@ pub type Role =
   | as_written  // a global name, a literal or an ordinary list
   | quoted
   | clause
+  | case_clause
+  | labels
   | heading
   | parameters
   | bindings
@@ -60,11 +62,12 @@ pub fn resolve(tree: Syntax) -> Scopes {
   Scopes { roles: take resolver.roles, locals: take resolver.locals }
 }
 
-type Keyword = quote | cond | lambda | define | let | let_star | letrec
+type Keyword = quote | cond | case | lambda | define | let | let_star | letrec
 
 table keyword_named(name: [u8]) -> Keyword? {
   "quote"  => :quote
   "cond"   => :cond
+  "case"   => :case
   "lambda" => :lambda
   "define" => :define
   "let"    => :let
@@ -95,6 +98,7 @@ fn Resolver.scan(edit self, from: Int, to: Int) {
     match keyword else continue {
       :quote => @roles[index + 2..@tree.after(index)].fill(:quoted)
       :cond => @plan_cond(index)
+      :case => @plan_case(index)
       :lambda => @plan_lambda(index)
       :define => @plan_define(index)
       :let => @plan_let(index, :after_all_values)
@@ -114,6 +118,28 @@ fn Resolver.plan_cond(edit self, form: Int) {
     if is_clause { @roles[item] = :clause }
     @steps.push(:scan(if is_clause { item + 1 } else { item }, tree.after(item)))
   })
+}
+
+fn Resolver.plan_case(edit self, form: Int) {
+  first_clause = @tree.item(form, 2) else fail @tree.error(:bad_case, form)
+  @steps.push(:scan(form + 2, first_clause))
+  @tree.each_item(form, item => {
+    if item >= first_clause { @plan_case_clause(item) }
+  })
+}
+
+fn Resolver.plan_case_clause(edit self, clause: Int) {
+  values = @tree.item(clause, 1) else fail @tree.error(:bad_case, clause)
+  head = clause + 1
+  if @tree.token(head) is :list {
+    @roles[head] = :labels
+    @roles[head + 1..values].fill(:quoted)
+  } else if @tree.spelling(head) != "else".bytes or @local_by_name.has("else") {
+    fail @tree.error(:bad_case, head)
+  }
+
+  @roles[clause] = :case_clause
+  @steps.push(:scan(values, @tree.after(clause)))
 }
 
 fn Resolver.plan_lambda(edit self, form: Int) {

@@ -47,6 +47,35 @@ test "a quotation in a cond isn't a clause" {
   expect numbered("(lambda (x) (cond 'x (x x)))") == "(lambda (#1) (cond 'x (#1 #1)))"
 }
 
+test "a case's labels are data, and its key and values are code" {
+  expect numbered("(lambda (a) (case a ((a (a) define) a) ('a a a) (() a) (else a)))")
+    == "(lambda (#1) (case #1 ((a (a) define) #1) ('a #1 #1) (() #1) (else #1)))"
+}
+
+test "a malformed case is refused" {
+  for text in [
+    "(case)",
+    "(case x)",
+    "(case x y)",
+    "(case x ())",
+    "(case x ((a)))",
+    "(case x (else))",
+    "(case x (1 2))",
+    "(case x (a 2))",
+    "(case x 'a)",
+    `(case x ("else" 1))`,
+    "(case x ((a) 1) 2)",
+    "(lambda (else) (case x (else 1)))",
+  ] {
+    expect numbered(text) fails syntax.SyntaxError { mistake: :bad_case, .. }
+  }
+}
+
+test "a case has no body to define anything in" {
+  text = each("(case (define a 1) (else a))", "(let () (case x ((b) (define a 1) a)))")
+  expect numbered(text) fails syntax.SyntaxError { mistake: :misplaced_define, .. }
+}
+
 test "a global hides no keyword, and its function's heading isn't part of the body" {
   expect numbered("(define (define x y) x) (define (f z) z)")
     == "(define (define #1 #2) #1) (define (f #3) #3)"

@@ -14,6 +14,8 @@ pub type Kind =
   | list         // a call, or a form such as a let
   | quoted_list  // a list that's data
   | clause       // one branch of a cond
+  | case_clause  // one branch of a case
+  | labels       // the data that such a branch is for
   | heading      // a defined function's name and parameters
   | parameters   // a lambda's parameters
   | bindings     // all of a let's bindings

@@ -97,6 +97,8 @@ table kind_of(token: Token, role: Role) -> Kind {
   :program | _            => :program
   :list    | :quoted      => :quoted_list
   :list    | :clause      => :clause
+  :list    | :case_clause => :case_clause
+  :list    | :labels      => :labels
   :list    | :heading     => :heading
   :list    | :parameters  => :parameters
   :list    | :bindings    => :bindings

@@ -96,6 +96,24 @@ test "a call isn't confused with data, a binding or a clause that looks like it"
   expect not match_up("(lambda (f) «(f 0)»)", "(lambda (f) (cond «(f 0)»))")
 }
 
+test "a case's labels count as they're spelled, even where locals are spelled the same" {
+  labels = ["()", "(a)", "(b)", "(a b)", "(b a)", "((a))", "'a", "('a)", "(else)", "else", "(1)"]
+  for first in labels {
+    for second in labels {
+      expect match_up("(lambda (a b) (case 1 ({first} 2)))", "(lambda (b a) (case 1 ({second} 2)))")
+        == (first == second)
+    }
+  }
+
+  expect match_up("(case x ('a 1))", "(case x ((quote a) 1))")
+}
+
+test "a case's clause and its labels each have a purpose of their own" {
+  expect not match_up("(case x «(else 1)»)", each("(cond «(else 1)»)", "(f «(else 1)»)"))
+  expect not match_up("(case x («(1 2)» 3))", each("'«(1 2)»", "(f «(1 2)»)"))
+  expect match_up("(case x ((«(a)») 1))", "'«(a)»")
+}
+
 test "parameters stay apart when their numbers take more than a byte" {
   parameters = List.filled_by(300, n => "p{n}").join(" ")
   expect not match_up("(lambda ({parameters}) p1)", "(lambda ({parameters}) p{each(129, 257)})")

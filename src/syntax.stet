@@ -44,6 +44,7 @@ pub table Mistake  | message: Str {
   unclosed_string  | "this string is never closed"
   nothing_quoted   | "nothing follows this quote mark"
   not_in_language  | "this isn't part of the language"
+  bad_case         | "expected a key, and then clauses, each as ((LABEL ...) VALUE ...) or (else VALUE ...)"
   bad_lambda       | "expected (lambda (NAME ...) BODY ...)"
   bad_let          | "expected a list of bindings, each as (NAME VALUE), and then a body"
   bad_define       | "expected (define NAME VALUE) or (define (NAME NAME ...) BODY ...)"
