@@ -64,6 +64,22 @@ test "a case's label isn't taken for a local that's spelled like it" with scenar
   })
 }
 
+test "renaming a do loop's variables doesn't change the group" with scenarios {
+  with_tool(() => {
+    result = run_groups([
+      "(define (f n) (do ((i 0 (+ i 1))) ((= i n) i)))\n",
+      "(define (f m) (do ((j 0 (+ j 1))) ((= j m) j)))\n",
+      "(define (f n) (do ((n n (- n 1)) (s 1)) ((= n 0)) (display s)))\n",
+      "(define (f n) (do ((k n (- k 1)) (t 1)) ((= k 0)) (display t)))\n",
+      "(define (f n) (do ((k n (- k 1)) (t 1)) ((= n 0)) (display t)))\n",
+    ])
+    expect result == CommandResult {
+      stdout: "5 submissions in 3 groups\n\nGroup 1: 2 submissions\n  a.scm\n  b.scm\n"
+        + "\nGroup 2: 2 submissions\n  c.scm\n  d.scm\n\nGroup 3: 1 submission\n  e.scm\n",
+    }
+  })
+}
+
 test "a broken or missing file is reported, and changes nothing for the others" with scenarios {
   with_tool(() => {
     expect run_command("groups ann broken gone bo") == CommandResult {
@@ -107,6 +123,27 @@ test "a remark is copied to each student's own lines and words" with scenarios {
             (car zs)
         cy:3:17-3:23: Is it empty?
             (car n)
+
+        """,
+    }
+  })
+}
+
+test "a remark follows a do's step into a case, and passes over its labels" with scenarios {
+  with_tool(() => {
+    write_file("a.scm", "(red)\n(define (f n)\n  (do ((i 0 (+ i 1))) ((= i n) i)))\n")
+    write_file("b.scm", "(define (g c k)\n  (case c\n    ((red) (red))\n    (else (+ k 1))))\n")
+    write_file("r.txt", "a.scm:1:1: Don't call it.\na.scm:3:13: Use add1.\n")
+    expect run_command("remarks r.txt a.scm b.scm") == CommandResult {
+      stdout: """
+        a.scm:1:1-1:5: Don't call it.
+            (red)
+        a.scm:3:13-3:19: Use add1.
+            (+ i 1)
+        b.scm:3:12-3:16: Don't call it.
+            (red)
+        b.scm:4:11-4:17: Use add1.
+            (+ k 1)
 
         """,
     }
