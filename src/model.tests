@@ -13,7 +13,7 @@ pub data Program { text: Text, renamed: Text, parts: List<Part> }
 const names: List<Text> = ["a", "b", "λ"]
 
 const keywords: List<Text> = [
-  "quote", "cond", "lambda", "define", "let", "let*", "letrec", "case", "else",
+  "quote", "cond", "lambda", "define", "let", "let*", "letrec", "case", "else", "do",
 ]
 
 const literals: List<Text> = ["1", "\"(;\n\""]
@@ -118,7 +118,7 @@ fn Writer.definition(edit self, name: Word, outside: List<Int>, siblings: List<I
 
 fn Writer.expression(edit self, scope: List<Int>, depth: Int) {
   form = @words.size
-  match @rng.below(if depth == 0 { 2 } else { 13 }) {
+  match @rng.below(if depth == 0 { 2 } else { 14 }) {
     0 if @rng.chance(0.3) => return @put(literals[@rng.below(literals.size)])
     0 | 1 => {
       name = names[@rng.below(names.size)]
@@ -147,6 +147,7 @@ fn Writer.expression(edit self, scope: List<Int>, depth: Int) {
     7 => @let_form("let*", scope, depth - 1)
     8 => @let_form("letrec", scope, depth - 1)
     9 => @case_form(scope, depth - 1)
+    10 => @do_form(scope, depth - 1)
     else => {
       @open_list("code")
       for _ in 0..@rng.below(4) { @expression(scope, depth - 1) }
@@ -206,6 +207,25 @@ fn Writer.let_form(edit self, keyword: Str, scope: List<Int>, depth: Int) {
 
   @put(")")
   @body(form, scope + loop_name + bound, depth)
+}
+
+fn Writer.do_form(edit self, scope: List<Int>, depth: Int) {
+  bound = @new_variables(@words.size, 2)
+  @open("do", scope)
+  @open_list("do bindings")
+  for id in bound {
+    @open_list("do binding")
+    @put_binder(id)
+    @expression(scope, depth)
+    if @rng.chance(0.6) { @expression(scope + bound, depth) }
+    @put(")")
+  }
+
+  @put(")")
+  @open_list("do test")
+  for _ in 0..1 + @rng.below(3) { @expression(scope + bound, depth) }
+  @put(")")
+  for _ in 0..@rng.below(3) { @expression(scope + bound, depth) }
 }
 
 fn Writer.body(edit self, form: Int, scope: List<Int>, depth: Int) {
