@@ -2,8 +2,8 @@
 
 ## Open questions
 - **Which teaching language?** SPEC.md doesn't define one. This reads a small part of Scheme.
-- **Should `do`, `λ`, `letrec*` and the like be known, or refused?** They're read as calls, with no
-  warning. So renaming a `do` loop's variable changes the group.
+- **Should `λ`, `letrec*` and the like be known, or refused?** They're read as calls, with no warning.
+  So renaming one's variable changes the group.
 - **Should there be a limit on a submission's size or nesting?** There's only 2 GiB for a file, and time
   can grow with the square of a file that's made to be slow. 20,000 variables inside 200,000 brackets
   (0.7 MB) take 13 seconds, and 100,000 strings with one hash (1.8 MB) take 25.
@@ -42,6 +42,8 @@
 - A `case` has one or more clauses, each with one or more expressions, and no body. Its labels are
   quoted data, so a list of them that's written `'a` is `(quote a)`. Any clause may start with `else`,
   but if a local hides that word, the clause is malformed.
+- A `do`'s names have to differ. They come into scope after all the FIRSTs, for the steps, the test, the
+  values and the commands. It has no body, and a quotation such as `'x` isn't a `(TEST VALUE ...)`.
 - Global names, numbers and strings are compared by their spelling, so `1.0` isn't `1`, and a CR LF
   inside a string isn't an LF. The order of definitions counts.
 - A local may have a keyword's name, and then hides it, except from the definitions beside its own (see
@@ -49,9 +51,9 @@
 - Locals count as bound in the order that they come into scope. So the names of a body's definitions or
   a `letrec` come before all that's bound inside it, even if they're written further down.
 - A remark on a list is copied only to lists with the same purpose. Code, quoted data, a `cond` clause,
-  a `case` clause, its labels, a function's heading, a `lambda`'s parameters, a `let`'s bindings and
-  one binding all differ. A quoted name differs from an unquoted one, but a number, a string, `#t` or
-  `#f` doesn't.
+  a `case` clause, its labels, a function's heading, a `lambda`'s parameters, a `let`'s bindings, one
+  of those, a `do`'s bindings, one of those, and its `(TEST VALUE ...)` all differ. A quoted name
+  differs from an unquoted one, but a number, a string, `#t` or `#f` doesn't.
 - A remark that's placed on a quote mark is about the whole quotation.
 - A remark can't be about a local variable by itself, since that would match every other one.
 - A remark's file has to be among the submissions. Its name may leave out leading folders, if only one

@@ -44,7 +44,7 @@ Locals that are bound outside a fragment match any locals that were bound in the
 A submission that can't be read, or a remark that can't be placed, is reported on standard error and left out. The rest are still printed, and the exit code is 1. It's 2 for a wrong command line, or a remarks file that can't be read, and 3 if the output couldn't all be written.
 
 ## The language
-It's a small part of Scheme, in UTF-8: names, numbers, `"strings"`, `#t`, `#f`, `; comments`, and lists in `( )` or `[ ]`. These forms are known, and any other list is read as a call, which binds and quotes nothing. That includes Scheme's `do`.
+It's a small part of Scheme, in UTF-8: names, numbers, `"strings"`, `#t`, `#f`, `; comments`, and lists in `( )` or `[ ]`. These forms are known, and any other list is read as a call, which binds and quotes nothing.
 
     (define NAME VALUE)                 (let ((NAME VALUE) ...) BODY ...)
     (define (NAME NAME ...) BODY ...)   (let NAME ((NAME VALUE) ...) BODY ...)
@@ -52,6 +52,7 @@ It's a small part of Scheme, in UTF-8: names, numbers, `"strings"`, `#t`, `#f`, 
     (cond (TEST VALUE ...) ...)         (letrec ((NAME VALUE) ...) BODY ...)
     (quote DATA), or 'DATA
     (case KEY ((LABEL ...) VALUE ...) ... (else VALUE ...))
+    (do ((NAME FIRST STEP) ...) (TEST VALUE ...) COMMAND ...), where any STEP may be missing
 
 A `define` at the top level is global, and its name counts. One in a body is local.
 

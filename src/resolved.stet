@@ -38,6 +38,9 @@ spec fn list_kind(role: Role) -> Kind {
     :parameters => :parameters
     :bindings => :bindings
     :binding => :binding
+    :do_bindings => :do_bindings
+    :do_binding => :do_binding
+    :do_test => :do_test
     else => :list
   }
 }

@@ -12,6 +12,9 @@ pub type Role =
   | parameters
   | bindings
   | binding
+  | do_bindings
+  | do_binding
+  | do_test
   | definition            // a define, in a place where one is allowed
   | binder(local: u32)    // a local's name, where it's bound
   | variable(local: u32)  // a use of a local
@@ -62,7 +65,7 @@ pub fn resolve(tree: Syntax) -> Scopes {
   Scopes { roles: take resolver.roles, locals: take resolver.locals }
 }
 
-type Keyword = quote | cond | case | lambda | define | let | let_star | letrec
+type Keyword = quote | cond | case | lambda | define | let | let_star | letrec | do
 
 table keyword_named(name: [u8]) -> Keyword? {
   "quote"  => :quote
@@ -73,6 +76,7 @@ table keyword_named(name: [u8]) -> Keyword? {
   "let"    => :let
   "let*"   => :let_star
   "letrec" => :letrec
+  "do"     => :do
   else     => none
 }
 
@@ -104,6 +108,7 @@ fn Resolver.scan(edit self, from: Int, to: Int) {
       :let => @plan_let(index, :after_all_values)
       :let_star => @plan_let(index, :after_its_value)
       :letrec => @plan_let(index, :before_all_values)
+      :do => @plan_do(index)
     }
 
     @steps.push(:scan(@tree.after(index), to))
@@ -114,10 +119,15 @@ fn Resolver.scan(edit self, from: Int, to: Int) {
 fn Resolver.plan_cond(edit self, form: Int) {
   tree = @tree
   tree.each_item(form, item => {
-    is_clause = tree.token(item) is :list and tree.text[tree.nodes[item].start] != '\''
+    is_clause = is_in_brackets(tree, item)
     if is_clause { @roles[item] = :clause }
     @steps.push(:scan(if is_clause { item + 1 } else { item }, tree.after(item)))
   })
+}
+
+// A list that's written with a quote mark is a quotation, and so can't start with a test.
+fn is_in_brackets(tree: Syntax, index: Int) -> Bool {
+  tree.token(index) is :list and tree.text[tree.nodes[index].start] != '\''
 }
 
 fn Resolver.plan_case(edit self, form: Int) {
@@ -215,6 +225,37 @@ fn check_pairs(tree: Syntax, pairs: Int) {
     has_two_items = tree.item(pair, 1) is not none and tree.item(pair, 2) is none
     if not has_two_items or tree.token(pair + 1) is not :name { fail tree.error(:bad_let, pair) }
   })
+}
+
+fn Resolver.plan_do(edit self, form: Int) {
+  tree = @tree
+  bindings = form + 2
+  ending = tree.item(form, 2) else fail tree.error(:bad_do, form)
+  if tree.token(bindings) is not :list { fail tree.error(:bad_do, bindings) }
+  if not is_in_brackets(tree, ending) or tree.item(ending, 0) is none {
+    fail tree.error(:bad_do, ending)
+  }
+
+  @roles[bindings] = :do_bindings
+  @roles[ending] = :do_test
+  tree.each_item(bindings, binding => {
+    first = tree.item(binding, 1) else fail tree.error(:bad_do, binding)
+    if tree.token(binding + 1) is not :name or tree.item(binding, 3) is not none {
+      fail tree.error(:bad_do, binding)
+    }
+
+    @roles[binding] = :do_binding
+    @steps.push(:scan(first, tree.after(first)))
+  })
+
+  // The names are in scope for each STEP, and for all that follows the bindings.
+  @plan_names(bindings, form)
+  tree.each_item(bindings, binding => {
+    if tree.item(binding, 2) is some(step) { @steps.push(:scan(step, tree.after(step))) }
+  })
+
+  @steps.push(:scan(ending + 1, tree.after(form)))
+  @steps.push(:leave(form))
 }
 
 // A body's definitions are in scope all through it, so that they can call each other. Those at the

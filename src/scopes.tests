@@ -76,6 +76,52 @@ test "a case has no body to define anything in" {
   expect numbered(text) fails syntax.SyntaxError { mistake: :misplaced_define, .. }
 }
 
+test "a do's names come into scope after all their first values, until it ends" {
+  expect numbered("(do ((a b b) (b a a) (c c)) (a b c) a c) a")
+    == "(do ((#1 b #2) (#2 a #1) (#3 c)) (#1 #2 #3) #1 #3) a"
+  expect numbered("(lambda (a) (do () (a)))") == "(lambda (#1) (do () (#1)))"
+  expect numbered("(do ((let (let () 1) (let))) (let))") == "(do ((#1 (let () 1) (#1))) (#1))"
+}
+
+test "a malformed do is refused" {
+  for text in [
+    "(do)",
+    "(do ())",
+    "(do () ())",
+    "(do () a)",
+    "(do a (b))",
+    "(do (a) (b))",
+    "(do (()) (b))",
+    "(do ((a)) (b))",
+    "(do ((a 1 2 3)) (b))",
+    "(do ((1 2)) (b))",
+    "(do (((a) 1)) (b))",
+    "(do 'a (b))",
+    "(do ('a) (b))",
+    "(do ((a 1)) 'a)",
+  ] {
+    expect numbered(text) fails syntax.SyntaxError { mistake: :bad_do, .. }
+  }
+
+  expect numbered("(do ((a 1) (a 2)) (a))") fails syntax.SyntaxError {
+    mistake: :bound_twice,
+    offset: 12,
+  }
+}
+
+test "a do has no body to define anything in" {
+  parts = each(
+    "((a (define b 1))) (a)",
+    "((a 1 (define b 1))) (a)",
+    "() (a (define b 1))",
+    "() (a) (define b 1) b",
+  )
+  expect numbered("(let () (do {parts}))") fails syntax.SyntaxError {
+    mistake: :misplaced_define,
+    ..,
+  }
+}
+
 test "a global hides no keyword, and its function's heading isn't part of the body" {
   expect numbered("(define (define x y) x) (define (f z) z)")
     == "(define (define #1 #2) #1) (define (f #3) #3)"

@@ -20,6 +20,9 @@ pub type Kind =
   | parameters   // a lambda's parameters
   | bindings     // all of a let's bindings
   | binding      // one of those
+  | do_bindings  // all of a do's bindings
+  | do_binding   // one of those
+  | do_test      // a do's (TEST VALUE ...)
   | program
 
 // The key is keys[start..end].
@@ -234,7 +237,7 @@ fn hash_of(kind: Kind, key: [u8], factor: u64) -> u32 {
   claim never panics
   claim terminates
 
-  var state = (u64(key.size) *% 16 +% u64(Int(kind))) *% factor, at = 0
+  var state = (u64(key.size) *% 32 +% u64(Int(kind))) *% factor, at = 0
   while key.size - at > 8 {
     state = folded_product(state ^ key.load_le64(at), factor)
     at += 8

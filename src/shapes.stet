@@ -103,6 +103,9 @@ table kind_of(token: Token, role: Role) -> Kind {
   :list    | :parameters  => :parameters
   :list    | :bindings    => :bindings
   :list    | :binding     => :binding
+  :list    | :do_bindings => :do_bindings
+  :list    | :do_binding  => :do_binding
+  :list    | :do_test     => :do_test
   :list    | _            => :list
   _        | :binder(_)   => :binder
   _        | :variable(_) => :variable

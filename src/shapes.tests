@@ -114,6 +114,13 @@ test "a case's clause and its labels each have a purpose of their own" {
   expect match_up("(case x ((«(a)») 1))", "'«(a)»")
 }
 
+test "a do's bindings, one binding and its test each have a purpose of their own" {
+  expect not match_up("(do «()» (a))", each("(let «()» 1)", "(lambda «()» 1)", "(f «()»)"))
+  expect not match_up("(do («(i 0)») (i))", "(let («(i 0)») i)")
+  expect not match_up("(do () «(a 1)»)", each("(cond «(a 1)»)", "(do () (b) «(a 1)»)"))
+  expect match_up("(do («(i 0 (+ i 1))») (i))", "(do ((n 1) «(j 0 (+ j 1))») (n))")
+}
+
 test "parameters stay apart when their numbers take more than a byte" {
   parameters = List.filled_by(300, n => "p{n}").join(" ")
   expect not match_up("(lambda ({parameters}) p1)", "(lambda ({parameters}) p{each(129, 257)})")

@@ -47,6 +47,7 @@ pub table Mistake  | message: Str {
   bad_case         | "expected a key, and then clauses, each as ((LABEL ...) VALUE ...) or (else VALUE ...)"
   bad_lambda       | "expected (lambda (NAME ...) BODY ...)"
   bad_let          | "expected a list of bindings, each as (NAME VALUE), and then a body"
+  bad_do           | "expected (do ((NAME FIRST STEP) ...) (TEST VALUE ...) COMMAND ...)"
   bad_define       | "expected (define NAME VALUE) or (define (NAME NAME ...) BODY ...)"
   misplaced_define | "a define has to be at the top level, or directly in a body"
   bound_twice      | "this name is bound twice in one place"
