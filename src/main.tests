@@ -80,6 +80,23 @@ test "renaming a do loop's variables doesn't change the group" with scenarios {
   })
 }
 
+test "λ is lambda, and letrec* binds as letrec does but is another word" with scenarios {
+  with_tool(() => {
+    result = run_groups([
+      "(map (λ (x) (* x x)) xs)\n",
+      "(map (lambda (y) (* y y)) xs)\n",
+      "(map (lambda (λ) (* λ λ)) xs)\n",
+      "(letrec* ((a (g b)) (b 1)) a)\n",
+      "(letrec* ((p (g q)) (q 1)) p)\n",
+      "(letrec ((a (g b)) (b 1)) a)\n",
+    ])
+    expect result == CommandResult {
+      stdout: "6 submissions in 3 groups\n\nGroup 1: 3 submissions\n  a.scm\n  b.scm\n  c.scm\n"
+        + "\nGroup 2: 2 submissions\n  d.scm\n  e.scm\n\nGroup 3: 1 submission\n  f.scm\n",
+    }
+  })
+}
+
 test "a broken or missing file is reported, and changes nothing for the others" with scenarios {
   with_tool(() => {
     expect run_command("groups ann broken gone bo") == CommandResult {
