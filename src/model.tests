@@ -10,10 +10,11 @@ pub data Part { meaning: Text, span: Text }
 pub data Program { text: Text, renamed: Text, parts: List<Part> }
 
 // With so few names, they often hide each other, and are often global too.
-const names: List<Text> = ["a", "b", "λ"]
+const names: List<Text> = ["a", "b", "μ"]
 
-const keywords: List<Text> = [
-  "quote", "cond", "lambda", "define", "let", "let*", "letrec", "case", "else", "do",
+pub const keywords: List<Text> = [
+  "quote", "cond", "lambda", "define", "let", "let*", "letrec", "case", "else", "do", "λ",
+  "letrec*",
 ]
 
 const literals: List<Text> = ["1", "\"(;\n\""]
@@ -30,8 +31,15 @@ const gaps: List<Text> = [
   " ; é (\"\n\n",
 ]
 
-// `scope` has the locals that could hide this word, if they had its name.
-type Word { text: Text, tag: Text = "", variable: Int? = none, scope: List<Int> = [] }
+// `scope` has the locals that could hide this word, if they had its name. `same_as` is another word
+// that it stands for.
+type Word {
+  text: Text,
+  same_as: Text? = none,
+  tag: Text = "",
+  variable: Int? = none,
+  scope: List<Int> = [],
+}
 
 // `form` is the index of the word that opens the form which binds it. The names in one `batch` have
 // to differ.
@@ -137,7 +145,13 @@ fn Writer.expression(edit self, scope: List<Int>, depth: Int) {
     }
     4 | 5 => {
       parameters = @new_variables(form, 3)
-      @open("lambda", scope)
+      @open_list("code")
+      @words.push(Word {
+        text: if @rng.chance(0.5) { "λ" } else { "lambda" },
+        same_as: "lambda",
+        scope,
+      })
+
       @open_list("parameters")
       for id in parameters { @put_binder(id) }
       @put(")")
@@ -145,12 +159,19 @@ fn Writer.expression(edit self, scope: List<Int>, depth: Int) {
     }
     6 => @let_form("let", scope, depth - 1)
     7 => @let_form("let*", scope, depth - 1)
-    8 => @let_form("letrec", scope, depth - 1)
+    8 => @let_form(if @rng.chance(0.5) { "letrec*" } else { "letrec" }, scope, depth - 1)
     9 => @case_form(scope, depth - 1)
     10 => @do_form(scope, depth - 1)
     else => {
       @open_list("code")
-      for _ in 0..@rng.below(4) { @expression(scope, depth - 1) }
+      for at in 0..@rng.below(4) {
+        if at > 0 and @rng.chance(0.2) {
+          // Where it doesn't start a list, a keyword is an ordinary global name.
+          @words.push(Word { text: keywords[@rng.below(keywords.size)], scope })
+        } else {
+          @expression(scope, depth - 1)
+        }
+      }
     }
   }
 
@@ -196,7 +217,7 @@ fn Writer.let_form(edit self, keyword: Str, scope: List<Int>, depth: Int) {
   @open(keyword, scope)
   for id in loop_name { @put_binder(id) }
   @open_list("bindings")
-  var value_scope = if keyword == "letrec" { scope + bound } else { copy scope }
+  var value_scope = if keyword is "letrec" | "letrec*" { scope + bound } else { copy scope }
   for id in bound {
     @open_list("binding")
     @put_binder(id)
@@ -346,7 +367,7 @@ fn Writer.meaning(self, first: Int, last: Int) -> Text {
     match word.variable {
       some(id) if own.find(id) is some(rank) => meaning.add("own{rank} ")
       some(id) if outer.find(id) is some(rank) => meaning.add("outer{rank} ")
-      else => meaning.add("{word.text} ")
+      else => meaning.add("{word.same_as else word.text} ")
     }
   }
 

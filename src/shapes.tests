@@ -32,7 +32,7 @@ test "a no-break space doesn't make two parameters one" {
 }
 
 test "a variable can be renamed to any keyword that isn't used in its scope" {
-  name = each("quote", "cond", "lambda", "define", "let", "let*", "letrec", "case", "else", "do")
+  name = each(model.keywords)
   expect match_up("(define (f g x) (g (x) 'x))", "(define (f {name} x) ({name} (x) 'x))")
 }
 
