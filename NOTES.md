@@ -2,8 +2,8 @@
 
 ## Open questions
 - **Which teaching language?** SPEC.md doesn't define one. This reads a small part of Scheme.
-- **Should `λ`, `letrec*` and the like be known, or refused?** They're read as calls, with no warning.
-  So renaming one's variable changes the group.
+- **Should `let-values` and the like be known, or refused?** They're read as calls, with no warning. So
+  renaming one's variable changes the group.
 - **Should there be a limit on a submission's size or nesting?** There's only 2 GiB for a file, and time
   can grow with the square of a file that's made to be slow. 20,000 variables inside 200,000 brackets
   (0.7 MB) take 13 seconds, and 100,000 strings with one hash (1.8 MB) take 25.

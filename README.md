@@ -54,7 +54,7 @@ It's a small part of Scheme, in UTF-8: names, numbers, `"strings"`, `#t`, `#f`, 
     (case KEY ((LABEL ...) VALUE ...) ... (else VALUE ...))
     (do ((NAME FIRST STEP) ...) (TEST VALUE ...) COMMAND ...), where any STEP may be missing
 
-A `define` at the top level is global, and its name counts. One in a body is local.
+A `define` at the top level is global, and its name counts. One in a body is local. A form that starts with `λ` is the same as one that starts with `lambda`, and anywhere else `λ` is an ordinary name. `letrec*` binds as `letrec` does, but is a different word.
 
 ## How it works
 src/syntax.stet reads a program into a flat list of nodes, and src/scopes.stet finds each local's binder. src/shapes.stet numbers the variables and interns each subtree in the hash table of src/shape_table.stet. From there on, a fragment is one 32-bit number.

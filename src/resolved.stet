@@ -23,6 +23,7 @@ pub spec fn Program.tree_at(self, index: Int) -> Tree {
   match role {
     :binder(_) => :atom(:binder, [])
     :variable(_) => :atom(:variable, [])
+    :lambda_word => :atom(:word, "lambda".bytes)
     :quoted if node.token is not :literal => :atom(:quoted_name, spelling)
     else => :atom(:word, spelling)
   }

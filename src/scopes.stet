@@ -15,6 +15,7 @@ pub type Role =
   | do_bindings
   | do_binding
   | do_test
+  | lambda_word           // the lambda or λ that starts a form
   | definition            // a define, in a place where one is allowed
   | binder(local: u32)    // a local's name, where it's bound
   | variable(local: u32)  // a use of a local
@@ -68,16 +69,16 @@ pub fn resolve(tree: Syntax) -> Scopes {
 type Keyword = quote | cond | case | lambda | define | let | let_star | letrec | do
 
 table keyword_named(name: [u8]) -> Keyword? {
-  "quote"  => :quote
-  "cond"   => :cond
-  "case"   => :case
-  "lambda" => :lambda
-  "define" => :define
-  "let"    => :let
-  "let*"   => :let_star
-  "letrec" => :letrec
-  "do"     => :do
-  else     => none
+  "quote"               => :quote
+  "cond"                => :cond
+  "case"                => :case
+  "lambda" or "λ"       => :lambda
+  "define"              => :define
+  "let"                 => :let
+  "let*"                => :let_star
+  "letrec" or "letrec*" => :letrec
+  "do"                  => :do
+  else                  => none
 }
 
 // A local hides a keyword as it does any global, or else renaming a variable to `cond` would change
@@ -155,6 +156,7 @@ fn Resolver.plan_case_clause(edit self, clause: Int) {
 fn Resolver.plan_lambda(edit self, form: Int) {
   parameters = @tree.item(form, 1) else fail @tree.error(:bad_lambda, form)
   if @tree.token(parameters) is not :list { fail @tree.error(:bad_lambda, parameters) }
+  @roles[form + 1] = :lambda_word
   @roles[parameters] = :parameters
   @plan_function(form, parameters + 1, :bad_lambda)
 }

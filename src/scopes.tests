@@ -28,6 +28,7 @@ test "each kind of let brings its names into scope at its own time" {
   expect numbered("(let ((a b) (b a)) a b)") == "(let ((#1 b) (#2 a)) #1 #2)"
   expect numbered("(let* ((a b) (b a) (a a)) a b)") == "(let* ((#1 b) (#2 #1) (#3 #1)) #3 #2)"
   expect numbered("(letrec ((a b) (b a)) a b)") == "(letrec ((#1 #2) (#2 #1)) #1 #2)"
+  expect numbered("(letrec* ((a b) (b a)) a b)") == "(letrec* ((#1 #2) (#2 #1)) #1 #2)"
   expect numbered("(let go ((a go)) (go a))") == "(let #1 ((#2 go)) (#1 #2))"
   expect numbered("(let go ((go 1)) go)") == "(let #1 ((#2 1)) #2)"
 }

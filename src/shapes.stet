@@ -142,8 +142,13 @@ inline fn Builder.add_atom(
 
   role = found.roles[atom]
   is_local = role is :binder(_) | :variable(_)
-  shape =
-    shapes.intern(kind_of(tree.token(atom), role), if is_local { [] } else { tree.spelling(atom) })
+  spelling: [u8] = match role {
+    :binder(_) | :variable(_) => []
+    :lambda_word => "lambda".bytes
+    else => tree.spelling(atom)
+  }
+
+  shape = shapes.intern(kind_of(tree.token(atom), role), spelling)
   proof items_are_kept(@items, (old shapes).stored(), shapes.stored(), program, atom + 1)
   prove trees.shape_of(shapes.stored(), program.tree_at(atom)) == shape
 

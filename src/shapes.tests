@@ -57,6 +57,17 @@ test "a body can still call a local that's named define" {
   }
 }
 
+test "λ is lambda only where it starts a form" {
+  expect match_up("(f «(λ (x) (define y x) y)»)", "(g «(lambda (a) (define b a) b)»)")
+  expect match_up("(«λ» (x) x)", "(«lambda» (x) x)")
+  expect match_up("(lambda (lambda) (λ () lambda))", "(λ (λ) (lambda () λ))")
+  for program in [
+    "(f λ)", "'(λ (x) x)", "(define (λ x) x)", "(cond (λ (x) x))", "(case x ((λ) 1))",
+  ] {
+    expect not match_up(program, program.replace("λ", "lambda"))
+  }
+}
+
 test "everything else does matter" {
   expect not match_up("(lambda (a b) (- a b))", "(lambda (a b) (- b a))")
   expect not match_up("(lambda (a b) a)", "(lambda (a b) b)")
