@@ -97,6 +97,30 @@ test "λ is lambda, and letrec* binds as letrec does but is another word" with s
   })
 }
 
+test "a form that isn't in the language has its file left out, unless it's hidden or quoted"
+    with scenarios {
+  with_tool(() => {
+    result = run_groups([
+      "(define (f) (let-values (((a b) (g))) a))\n",
+      "(define (f x) (quasiquote x))\n",
+      "(define (f x) (do ((x 0 1 2)) (#t)))\n",
+      "(define (f x) (case x (1 2)))\n",
+      "(define (f do quasiquote) (do (quasiquote '(let-values))))\n",
+      "(define (f g h) (g (h '(let-values))))\n",
+    ])
+    expect result == CommandResult {
+      exit_code: 1,
+      stdout: "2 submissions in 1 group\n\nGroup 1: 2 submissions\n  e.scm\n  f.scm\n",
+      stderr: "shapes: left out a.scm:1:13: this isn't part of the language\n"
+        + "shapes: left out b.scm:1:15: this isn't part of the language\n"
+        + "shapes: left out c.scm:1:20: expected (do ((NAME FIRST STEP) ...) (TEST VALUE ...) "
+        + "COMMAND ...)\n"
+        + "shapes: left out d.scm:1:24: expected a key, and then clauses, each as "
+        + "((LABEL ...) VALUE ...) or (else VALUE ...)\n",
+    }
+  })
+}
+
 test "a broken or missing file is reported, and changes nothing for the others" with scenarios {
   with_tool(() => {
     expect run_command("groups ann broken gone bo") == CommandResult {
