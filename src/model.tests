@@ -12,10 +12,15 @@ pub data Program { text: Text, renamed: Text, parts: List<Part> }
 // With so few names, they often hide each other, and are often global too.
 const names: List<Text> = ["a", "b", "μ"]
 
+pub const foreign_keywords: List<Text> = [
+  "let-values", "let*-values", "define-values", "case-lambda", "define-syntax", "let-syntax",
+  "letrec-syntax", "quasiquote",
+]
+
 pub const keywords: List<Text> = [
   "quote", "cond", "lambda", "define", "let", "let*", "letrec", "case", "else", "do", "λ",
   "letrec*",
-]
+] + foreign_keywords
 
 const literals: List<Text> = ["1", "\"(;\n\""]
 
@@ -169,7 +174,7 @@ fn Writer.expression(edit self, scope: List<Int>, depth: Int) {
           // Where it doesn't start a list, a keyword is an ordinary global name.
           @words.push(Word { text: keywords[@rng.below(keywords.size)], scope })
         } else {
-          @expression(scope, depth - 1)
+          @expression(scope, if at == 0 and @rng.chance(0.7) { 0 } else { depth - 1 })
         }
       }
     }
@@ -382,7 +387,7 @@ test "many programs begin with a top-level definition, and many have several for
 
 test "each keyword is sometimes the name of a local that's called" {
   var called = Set<Text>()
-  for seed in 0..300 {
+  for seed in 0..900 {
     var writer = Writer { rng: random.new(seed) }
     writer.top_level_form(3)
     writer.name_locals_as_keywords()
@@ -392,5 +397,5 @@ test "each keyword is sometimes the name of a local that's called" {
     }
   }
 
-  expect keywords.all(keyword => called.has(keyword))
+  expect keywords.filter(keyword => not called.has(keyword)) == []
 }

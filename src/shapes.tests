@@ -161,6 +161,26 @@ test "fragments share a shape just when the model says so, even if every hash co
   }
 }
 
+test "a foreign form is refused at its bracket wherever there's code, and is just data in data" (
+  seed: u32,
+) {
+  program = model.program(seed, 2)
+  text = program.renamed
+  for index, node in syntax.parse(text).nodes {
+    keyword = model.foreign_keywords[(Int(seed) + index) % model.foreign_keywords.size]
+    changed = "{text[..node.start]}({keyword}{text[node.start + 1..]}"
+    var shapes = ShapeTable.new()
+    match program.parts[index].meaning.cut('(').0 {
+      "code:" => expect intern_program(edit shapes, changed) fails syntax.SyntaxError {
+        mistake: :not_in_language,
+        offset: node.start,
+      }
+      "quoted:" | "labels:" => _ = intern_program(edit shapes, changed)
+      else => {}
+    }
+  }
+}
+
 // Each keeps the brackets balanced, so that the slip gets past the reader.
 type Slip = drop_word | repeat_word | wrap_word | quote_word | use_instead(other: u16)
 type Slips = List<(u16, Slip)> where it.size <= 4
