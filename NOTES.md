@@ -2,8 +2,6 @@
 
 ## Open questions
 - **Which teaching language?** SPEC.md doesn't define one. This reads a small part of Scheme.
-- **Should `let-values` and the like be known, or refused?** They're read as calls, with no warning. So
-  renaming one's variable changes the group.
 - **Should there be a limit on a submission's size or nesting?** There's only 2 GiB for a file, and time
   can grow with the square of a file that's made to be slow. 20,000 variables inside 200,000 brackets
   (0.7 MB) take 13 seconds, and 100,000 strings with one hash (1.8 MB) take 25.
@@ -21,7 +19,7 @@
   renaming `h` to `define` in `(define h 1) (h g 2) g` isn't a consistent renaming.
 
 ## Rules that must always hold
-1. Consistently renaming local variables never changes a submission's group.
+1. Consistently renaming the locals of any known form never changes a submission's group.
 2. Two different trees are never merged, even if their hashes collide.
 3. A remark is copied to every place where its fragment occurs, and to no other.
 4. Every copied remark points to the right lines in that student's original text.

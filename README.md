@@ -44,7 +44,7 @@ Locals that are bound outside a fragment match any locals that were bound in the
 A submission that can't be read, or a remark that can't be placed, is reported on standard error and left out. The rest are still printed, and the exit code is 1. It's 2 for a wrong command line, or a remarks file that can't be read, and 3 if the output couldn't all be written.
 
 ## The language
-It's a small part of Scheme, in UTF-8: names, numbers, `"strings"`, `#t`, `#f`, `; comments`, and lists in `( )` or `[ ]`. These forms are known, and any other list is read as a call, which binds and quotes nothing.
+It's a small part of Scheme, in UTF-8: names, numbers, `"strings"`, `#t`, `#f`, `; comments`, and lists in `( )` or `[ ]`. These forms are known:
 
     (define NAME VALUE)                 (let ((NAME VALUE) ...) BODY ...)
     (define (NAME NAME ...) BODY ...)   (let NAME ((NAME VALUE) ...) BODY ...)
@@ -55,6 +55,10 @@ It's a small part of Scheme, in UTF-8: names, numbers, `"strings"`, `#t`, `#f`, 
     (do ((NAME FIRST STEP) ...) (TEST VALUE ...) COMMAND ...), where any STEP may be missing
 
 A `define` at the top level is global, and its name counts. One in a body is local. A form that starts with `λ` is the same as one that starts with `lambda`, and anywhere else `λ` is an ordinary name. `letrec*` binds as `letrec` does, but is a different word.
+
+A form that starts with `let-values`, `let*-values`, `define-values`, `case-lambda`, `define-syntax`, `let-syntax`, `letrec-syntax` or `quasiquote` isn't part of the language, and its file is left out. A local hides any keyword that it's named after, and in quoted data they're all just data.
+
+Any other list is read as a call, which binds and quotes nothing, and there's no warning. So renaming a variable of `match` or `for/list` can change a submission's group.
 
 ## How it works
 src/syntax.stet reads a program into a flat list of nodes, and src/scopes.stet finds each local's binder. src/shapes.stet numbers the variables and interns each subtree in the hash table of src/shape_table.stet. From there on, a fragment is one 32-bit number.

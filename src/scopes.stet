@@ -66,7 +66,8 @@ pub fn resolve(tree: Syntax) -> Scopes {
   Scopes { roles: take resolver.roles, locals: take resolver.locals }
 }
 
-type Keyword = quote | cond | case | lambda | define | let | let_star | letrec | do
+// A foreign form is one of Scheme's that binds or quotes, and so would be misread as a call.
+type Keyword = quote | cond | case | lambda | define | let | let_star | letrec | do | foreign
 
 table keyword_named(name: [u8]) -> Keyword? {
   "quote"               => :quote
@@ -78,6 +79,14 @@ table keyword_named(name: [u8]) -> Keyword? {
   "let*"                => :let_star
   "letrec" or "letrec*" => :letrec
   "do"                  => :do
+  "let-values"          => :foreign
+  "let*-values"         => :foreign
+  "define-values"       => :foreign
+  "case-lambda"         => :foreign
+  "define-syntax"       => :foreign
+  "let-syntax"          => :foreign
+  "letrec-syntax"       => :foreign
+  "quasiquote"          => :foreign
   else                  => none
 }
 
@@ -110,6 +119,7 @@ fn Resolver.scan(edit self, from: Int, to: Int) {
       :let_star => @plan_let(index, :after_its_value)
       :letrec => @plan_let(index, :before_all_values)
       :do => @plan_do(index)
+      :foreign => fail @tree.error(:not_in_language, index)
     }
 
     @steps.push(:scan(@tree.after(index), to))

@@ -167,6 +167,7 @@ test "a foreign form is refused at its bracket wherever there's code, and is jus
   program = model.program(seed, 2)
   text = program.renamed
   for index, node in syntax.parse(text).nodes {
+    if node.token is not :list { continue }
     keyword = model.foreign_keywords[(Int(seed) + index) % model.foreign_keywords.size]
     changed = "{text[..node.start]}({keyword}{text[node.start + 1..]}"
     var shapes = ShapeTable.new()
