@@ -121,6 +121,23 @@ test "a form that isn't in the language has its file left out, unless it's hidde
   })
 }
 
+test "a body's definition can't be named define, though a parameter can" with scenarios {
+  with_tool(() => {
+    result = run_groups([
+      "(define (f g) (define h +) (h g 2) g)\n",
+      "(define (f g) (define define +) (define g 2) g)\n",
+      "(define (f define) (define 1 2))\n",
+      "(define (f h) (h 1 2))\n",
+    ])
+    expect result == CommandResult {
+      exit_code: 1,
+      stdout: "3 submissions in 2 groups\n\nGroup 1: 2 submissions\n  c.scm\n  d.scm\n"
+        + "\nGroup 2: 1 submission\n  a.scm\n",
+      stderr: "shapes: left out b.scm:1:23: a definition in a body can't be named define\n",
+    }
+  })
+}
+
 test "a broken or missing file is reported, and changes nothing for the others" with scenarios {
   with_tool(() => {
     expect run_command("groups ann broken gone bo") == CommandResult {
