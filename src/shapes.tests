@@ -182,6 +182,20 @@ test "a foreign form is refused at its bracket wherever there's code, and is jus
   }
 }
 
+test "naming any body's definition define is refused at that name" (seed: u32) {
+  words = model.program(seed, 3).renamed.split(' ').map(word => "{word}")
+  for at, word in words {
+    is_defined = words[..at].last_items(3).join(" ") is "( define ("
+      or words[..at].last_items(2).join(" ") is "( define"
+    if not is_defined or not word.starts_with("v") { continue }
+
+    changed = words.map(one => if one == word { "define" } else { "{one}" })
+    offset = changed[..at].join(" ").size + 1
+    var shapes = ShapeTable.new()
+    expect intern_program(edit shapes, changed.join(" ")) fails syntax.SyntaxError { offset, .. }
+  }
+}
+
 // Each keeps the brackets balanced, so that the slip gets past the reader.
 type Slip = drop_word | repeat_word | wrap_word | quote_word | use_instead(other: u16)
 type Slips = List<(u16, Slip)> where it.size <= 4
