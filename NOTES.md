@@ -13,10 +13,6 @@
 - **When are two fragments equal, if they use variables that are bound outside them?** Taken as: when
   those variables were bound in the same order, whatever else is in scope. So a remark on `(- b a)`
   follows it into a `let`, but isn't copied to `(- a b)`.
-- **What does `(define g 2)` mean after its own body has defined a local named `define`?** It could
-  be a renamed `(h g 2)` or another definition, and rule 2 forbids grouping it with both. Taken as a
-  definition if it's well formed as one and isn't the body's last item, and otherwise as a call. So
-  renaming `h` to `define` in `(define h 1) (h g 2) g` isn't a consistent renaming.
 
 ## Rules that must always hold
 1. Consistently renaming the locals of any known form never changes a submission's group.
@@ -44,8 +40,10 @@
   values and the commands. It has no body, and a quotation such as `'x` isn't a `(TEST VALUE ...)`.
 - Global names, numbers and strings are compared by their spelling, so `1.0` isn't `1`, and a CR LF
   inside a string isn't an LF. The order of definitions counts.
-- A local may have a keyword's name, and then hides it, except from the definitions beside its own (see
-  above). `'x` is always a quotation. A renaming that hides a keyword or a name in use isn't consistent.
+- A local may have a keyword's name, or `else`, and then hides it. `'x` is always a quotation. A renaming
+  that hides a keyword or a name in use isn't consistent.
+- A definition in a body can't be named `define`. Its file is left out, with a warning at that name. Any
+  other local can have that name, and so can a global.
 - Locals count as bound in the order that they come into scope. So the names of a body's definitions or
   a `letrec` come before all that's bound inside it, even if they're written further down.
 - A remark on a list is copied only to lists with the same purpose. Code, quoted data, a `cond` clause,

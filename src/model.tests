@@ -48,7 +48,7 @@ type Word {
 
 // `form` is the index of the word that opens the form which binds it. The names in one `batch` have
 // to differ.
-type Variable { name: Text, form: Int, batch: Int, can_be_define: Bool = true }
+type Variable { name: Text, form: Int, batch: Int }
 
 // A scope is a list of indexes into `variables`, with the innermost last.
 type Writer { rng: Rng, words: List<Word> = [], variables: List<Variable> = [] }
@@ -106,14 +106,12 @@ fn Writer.new_variables(edit self, form: Int, at_most: Int) -> List<Int> {
 
 fn Writer.top_level_form(edit self, depth: Int) {
   if @rng.chance(0.4) { return @expression([], depth) }
-  @definition(Word { text: names[@rng.below(names.size)] }, [], [], depth - 1)
+  @definition(Word { text: names[@rng.below(names.size)] }, [], depth - 1)
 }
 
-// `siblings` are the locals that its body defines, which can't hide its keyword.
-fn Writer.definition(edit self, name: Word, outside: List<Int>, siblings: List<Int>, depth: Int) {
+fn Writer.definition(edit self, name: Word, scope: List<Int>, depth: Int) {
   form = @words.size
-  scope = outside + siblings
-  @open("define", outside)
+  @open("define", scope)
   if @rng.chance(0.3) {
     @words.push(name)
     @expression(scope, depth)
@@ -257,15 +255,8 @@ fn Writer.do_form(edit self, scope: List<Int>, depth: Int) {
 fn Writer.body(edit self, form: Int, scope: List<Int>, depth: Int) {
   defined = @new_variables(form, if @rng.chance(0.3) { 2 } else { 0 })
   for id in defined {
-    @definition(@binder(id), scope, defined, depth)
-    if @rng.chance(0.8) { continue }
-
-    // Between definitions, a call of one that's named `define` could be read as another.
-    head = @words.size + 1
-    @expression(scope + defined, depth)
-    if @words.get(head)?.variable is some(called) and defined.has(called) {
-      @variables[called].can_be_define = false
-    }
+    @definition(@binder(id), scope + defined, depth)
+    if @rng.chance(0.2) { @expression(scope + defined, depth) }
   }
 
   @expression(scope + defined, depth)
@@ -285,7 +276,6 @@ fn Writer.name_locals_as_keywords(edit self) {
 
 fn Writer.can_rename(self, id: Int, name: Str) -> Bool {
   variable = @variables[id]
-  if name == "define" and not variable.can_be_define { return false }
   if @variables.any(other => other.batch == variable.batch and other.name == name) { return false }
   @words.all(word => {
     if word.scope.is_empty() or (word.variable != id and word.text != name) { return true }

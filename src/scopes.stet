@@ -108,8 +108,7 @@ fn Resolver.scan(edit self, from: Int, to: Int) {
       @roles[index] = :variable(local)
     }
 
-    keyword = if @roles[index] is :definition { some(Keyword.define) } else { @keyword_of(index) }
-    match keyword else continue {
+    match @keyword_of(index) else continue {
       :quote => @roles[index + 2..@tree.after(index)].fill(:quoted)
       :cond => @plan_cond(index)
       :case => @plan_case(index)
@@ -272,34 +271,21 @@ fn Resolver.plan_do(edit self, form: Int) {
 
 // A body's definitions are in scope all through it, so that they can call each other. Those at the
 // top level are global, and aren't bound.
-//
-// One that's named `define` doesn't hide the definitions after it. It can still be called by the
-// body's last item, which is its value, and by any item that can't be a definition.
 fn Resolver.enter_body(edit self, first: Int, form: Int) {
   tree = @tree
-  var has_definition = false
   tree.each_item(form, item => {
-    is_another =
-      has_definition and tree.after(item) < tree.after(form) and is_written_as_define(tree, item)
-    if is_another or (item >= first and @keyword_of(item) == :define) {
-      has_definition = true
-      @roles[item] = :definition
-      name = defined_name(tree, item)
-      if form != syntax.root { @bind(name, form, first) }
-    }
+    if item < first or @keyword_of(item) != :define { return }
+    @roles[item] = :definition
+    name = defined_name(tree, item)
+    if form == syntax.root { return }
+
+    // It would hide the keyword of its own definition, and of those beside it.
+    if tree.spelling(name) == "define".bytes { fail tree.error(:named_define, name) }
+    @bind(name, form, first)
   })
 
   @steps.push(:scan(first, tree.after(form)))
   @steps.push(:leave(form))
-}
-
-fn is_written_as_define(tree: Syntax, form: Int) -> Bool {
-  value = tree.item(form, 2) else return false
-  if tree.spelling(form + 1) != "define".bytes { return false }
-
-  target = form + 2
-  if tree.token(target) is :name { return tree.item(form, 3) is none }
-  target + 1 < value and tree.nodes[target + 1..value].all(node => node.token is :name)
 }
 
 fn Resolver.bind(edit self, name: Int, form: Int, group_start: Int) {

@@ -36,23 +36,23 @@ test "a variable can be renamed to any keyword that isn't used in its scope" {
   expect match_up("(define (f g x) (g (x) 'x))", "(define (f {name} x) ({name} (x) 'x))")
 }
 
-test "a body's definition can be named define, without hiding the definitions beside it" {
+test "a body's definition can't be named define, whatever is beside it" {
   program = each(
     "(define (f) (define h 1) (define g 2) g)",
     "(define (f) (define g 2) (define h 1) g)",
     "(let () (define (h x) x) (define (g y) (h y)) (define k 2) (g k))",
+    "(lambda (a) (define h g) (h a 1))",
   )
-  expect match_up(program, program.replace("h", "define"))
-  expect not match_up(
-    "(define (f) (define define 1) (define g 2) g)",
-    "(define (f) (define h 1) (h g 2) g)",
-  )
+  expect match_up(program, program.replace("h", "define")) fails syntax.SyntaxError {
+    mistake: :named_define,
+    ..,
+  }
 }
 
-test "a body can still call a local that's named define" {
+test "a body can still call another local that's named define" {
   call =
     each("(h)", "(h a)", "(h 1 a)", "(h a 1 2)", "(h (a))", "(h () 1)", "(h (a 1) 2)", "(h 'a 1)")
-  for program in ["(lambda (a) (define h g) {call} (h a 1))", "(lambda (h) (h a 1) {call})"] {
+  for program in ["(let h ((a 1)) {call} (h a 1))", "(lambda (h) (h a 1) {call})"] {
     expect match_up(program, program.replace("h", "define"))
   }
 }

@@ -50,6 +50,7 @@ pub table Mistake  | message: Str {
   bad_do           | "expected (do ((NAME FIRST STEP) ...) (TEST VALUE ...) COMMAND ...)"
   bad_define       | "expected (define NAME VALUE) or (define (NAME NAME ...) BODY ...)"
   misplaced_define | "a define has to be at the top level, or directly in a body"
+  named_define     | "a definition in a body can't be named define"
   bound_twice      | "this name is bound twice in one place"
 }
 
