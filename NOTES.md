@@ -22,6 +22,7 @@
 5. No submission is lost: each is in exactly one group, or is reported as left out. A broken one never
    spoils the results for the others.
 6. Programs whose `case` labels differ are never in one group.
+7. Every copy of a remark has all of its words.
 
 ## Other rules
 - The largest group is first. Ties, a group's members and the copied remarks follow the command line's
@@ -56,6 +57,7 @@
   file fits, counting those that were left out. The location ends at the line's first `: `.
 - The same words, attached twice to equal fragments, are printed once.
 - A line ends with LF, CR LF or CR, in a submission or in the remarks file.
+- A remarks file may start with a byte-order mark, or with two.
 - A column counts characters from 1. A tab is one, and a byte-order mark is none.
 - Control characters in names, code and remarks are printed as U+FFFD, but a tab in code or a remark is
   printed as a space.

@@ -219,6 +219,80 @@ test "a remarks file can end its lines as a student's can" with scenarios {
   })
 }
 
+test "a # or a colon inside a remark is one of its words" with scenarios {
+  with_tool(() => {
+    write_file("a.scm", "(define (e l) (if (= (length l) 0) #t #f))\n")
+    write_file(
+      "r.txt",
+      "a.scm:1: Just return the test, not #t or #f.\na.scm:1:15: Hint: use null?\n",
+    )
+    expect run_command("remarks r.txt a.scm") == CommandResult {
+      stdout: """
+        a.scm:1:1-1:42: Just return the test, not #t or #f.
+            (define (e l) (if (= (length l) 0) #t #f))
+        a.scm:1:15-1:41: Hint: use null?
+            (if (= (length l) 0) #t #f)
+
+        """,
+    }
+  })
+}
+
+// A tool that adds a mark without looking leaves two.
+test "the first remark isn't lost to a byte-order mark, or to two" with scenarios {
+  with_tool(() => {
+    write_file("a.scm", "(lambda (x) (car x))\n")
+    write_file("b.scm", "(lambda (y)\n  (car y))\n")
+    write_file("r.txt", "\u{feff}".repeat(each(1, 2)) + "a.scm:1:13: Is it empty?\n")
+    expect run_command("remarks r.txt a.scm b.scm") == CommandResult {
+      stdout: "a.scm:1:13-1:19: Is it empty?\n    (car x)\nb.scm:2:3-2:9: Is it empty?\n    (car y)\n",
+    }
+  })
+}
+
+// Most of these mean something elsewhere, in a remarks file or in a program.
+const remark_pieces: List<Text> = [
+  "#",
+  " #t",
+  ": ",
+  ":",
+  "ed:1: ",
+  "1",
+  " ",
+  ";",
+  "\"",
+  "\\",
+  "(",
+  "'",
+  "\{}",
+  "%s",
+  "λ",
+  "\u{feff}",
+  "Why?",
+]
+
+type Pieces = List<u8> where it.size <= 12
+
+test "every copy of a remark has all of its words" (drawn: [Pieces; 3], has_mark: Bool)
+    with scenarios {
+  remarks = drawn.map(pieces => {
+    words = pieces.map(piece => "{remark_pieces[Int(piece) % remark_pieces.size]}").join("")
+    if words.is_blank() { "Hm." } else { "{words.trim()}" }
+  })
+
+  with_tool(() => {
+    for name in ["ed", "flo"] { write_file(name, "(f 1)") }
+    mark = if has_mark { "\u{feff}" } else { "" }
+    write_file("notes", "{mark}ed: {remarks[0]}\ned:1: {remarks[1]}\ned:1:4: {remarks[2]}")
+    copies = ["ed", "flo"].map(name => {
+      "{name}:1:1-1:5: {remarks[0]}\n    (f 1)\n{name}:1:1-1:5: {remarks[1]}\n    (f 1)\n"
+        + "{name}:1:4-1:4: {remarks[2]}\n    1\n"
+    })
+
+    expect run_command("remarks notes ed flo") == CommandResult { stdout: copies.join("") }
+  })
+}
+
 test "a fragment can have several remarks, but gets each only once" with scenarios {
   with_tool(() => {
     write_file("notes", "ann:2:6: One.\nbo:2:19: Two.\nbo:2:19: One.\n")
