@@ -74,6 +74,7 @@ These hold for every input, in a run that doesn't panic or run out of memory.
 - **Files.** Every file that's named becomes one submission, or is left out. Reading ends with exit code 1 just when some were left out, and gives that many warnings. A submission that's refused changes neither the table nor the others.
 - **Fragments.** An accepted submission's fragments are just those that a plain recursive reader (src/notation.stet) finds in its text, each with the same first and last byte.
 - **Remarks.** One that's accepted is attached to the first fragment that starts at its place, or to the whole program. It's printed for every fragment with that number, and for no other, with the line and column of the fragment's first and last character in that student's text. Lines may end with any mix of LF, CR LF and CR.
+- **A remark's words.** A line of remarks is passed over only if it's blank or starts with `#`. Any other is refused, or else all that follows its first `: ` is attached, apart from the blanks around it.
 - **Names in remarks.** A shortened name is accepted only if no other file fits it, even one that was left out.
 - **Exit codes.** If writing the output fails, the code is 3, though a closed pipe just ends the run with 141. Otherwise, it's 1 if a remark was refused.
 
@@ -82,7 +83,7 @@ A few claims call the program's own functions, such as the parser and the format
 ## What's only tested
 - All of src/scopes.stet: which names are locals or quoted, where each local is bound and in what order, and what each list is for. So that renaming never changes a group rests on tests, as does the choice of tree for a program.
 - Which texts and remarks are accepted or refused, and whether a word is a name or a literal.
-- Reading the command line or a line of the remarks file, and passing the remarks on to be printed.
+- Reading the command line, splitting the remarks file into lines, reading a remark's file and place, and passing the remarks on to be printed. So that every copy has all of its words rests partly on tests.
 - That a file's name goes with its own text, the order of groups of one size, and the other exit codes of `remarks`.
 - What a heading, a member's line, a warning or a line of quoted code says, and the replacing of control characters.
 

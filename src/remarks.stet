@@ -19,12 +19,34 @@ pub fn Remarks.new() -> Remarks { Remarks { by_shape: Map() } }
 
 // Takes one line of a remarks file.
 pub fn Remarks.add_line(edit self, class: Classroom, line: Str) {
+  // A line is passed over only if it's blank or starts with #. Any other is attached or refused.
+  claim if succeeds and line.trim().get(0) is some(first) and first != '#' {
+    Remarks.attach returned _
+  }
+
+  // What's attached is all that follows the location.
+  claim before Remarks.attach(_, _, _, _, words) { are_words_of(line.trim().bytes, words.bytes) }
+
   entry = line.trim()
   if entry.is_empty() or entry.starts_with("#") { return }
   (location, some(remark)) = entry.cut_text(": ") else fail Problem.malformed
 
   (file, place) = parse_location(location)
   @attach(class, submission_named(class, file), place, remark.trim())
+}
+
+// These are all the words after the first colon and space, with only the blanks around them
+// dropped.
+spec fn are_words_of(entry: [u8], words: [u8]) -> Bool {
+  any at in 0..entry.size - 1 {
+    ends_location(entry, at)
+      and (every earlier in 0..at { not ends_location(entry, earlier) })
+      and words == entry[at + 2..].trim()
+  }
+}
+
+spec fn ends_location(entry: [u8], at: Int) -> Bool {
+  entry.get(at) == ':' and entry.get(at + 1) == ' '
 }
 
 fn Remarks.attach(edit self, class: Classroom, submission: Submission, place: Place, remark: Str) {
