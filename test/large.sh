@@ -40,3 +40,19 @@ grep -qx '2 submissions in 1 group' out
 echo 'a:5002: Is it empty?' > remarks.txt
 "$PROGRAM" remarks remarks.txt a b > out
 [ "$(grep -c '^b:5002:' out)" = 205000 ]
+
+# 100,000 dos and cases inside each other, around a do and a case that are as wide.
+for name in a b; do
+  awk -v name=$name 'BEGIN {
+    for (n = 0; n < 50000; n++) print "(do ((" name " 0 1)) (#f) (case " name " ((a) 1) (else"
+    printf "(do ("
+    for (n = 0; n < 100000; n++) printf "(%s%d 0 (car %s%d))", name, n, name, n * 7 % 100000
+    print ") (#t) (case 1"
+    for (n = 0; n < 100000; n++) printf "((a%d) %s%d)", n, name, n
+    for (n = 0; n < 150002; n++) printf ")"
+  }' > $name
+done
+sed 's/((a99999)/((b99999)/' b > c
+"$PROGRAM" groups a b c > out
+grep -qx '3 submissions in 2 groups' out
+[ "$(tail -n 2 out)" = "$(printf 'Group 2: 1 submission\n  c')" ]
