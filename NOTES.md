@@ -1,18 +1,7 @@
 # Notes
 
 ## Open questions
-- **Which teaching language?** SPEC.md doesn't define one. This reads a small part of Scheme.
-- **Should there be a limit on a submission's size or nesting?** There's only 2 GiB for a file, and time
-  can grow with the square of a file that's made to be slow. 20,000 variables inside 200,000 brackets
-  (0.7 MB) take 13 seconds, and 100,000 strings with one hash (1.8 MB) take 25.
-- **Does the remarks file need a way to quote a file's name?** It has none. A name with `: ` in it can't
-  be written, and one that starts with `#` makes the line a comment, unless a folder comes first. One
-  that ends like `bo-10:30` needs both a line and a column, or it's read as a place in `bo-10`.
-- **Is a top-level helper's name a local variable?** Taken as no, since an exercise asks for its
-  functions by name. Two submissions that name a top-level helper differently are in different groups.
-- **When are two fragments equal, if they use variables that are bound outside them?** Taken as: when
-  those variables were bound in the same order, whatever else is in scope. So a remark on `(- b a)`
-  follows it into a `let`, but isn't copied to `(- a b)`.
+None.
 
 ## Rules that must always hold
 1. Consistently renaming the locals of any known form never changes a submission's group.
@@ -28,8 +17,8 @@
 - The largest group is first. Ties, a group's members and the copied remarks follow the command line's
   order. Within a file, remarks are in the order that their fragments start.
 - A path that's given twice, spelled the same way, counts once.
-- A file with no code, or with a malformed form, is left out. So is one that binds a name twice
-  in one place (`let*` may), or has a `define` that's neither at the top level nor directly in a body.
+- A file with no code, or with a malformed form, is left out. So is one that binds a name twice in one
+  place (`let*` may), or has a `define` that's neither at the top level nor directly in a body.
 - Scheme's other notation is refused: a lone dot, `` ` ``, `,`, `|`, braces, and a word that starts with
   `#` other than `#t` and `#f`.
 - All of Unicode's white space separates words, so a no-break space does. A zero-width space isn't
@@ -41,8 +30,9 @@
   values and the commands. It has no body, and a quotation such as `'x` isn't a `(TEST VALUE ...)`.
 - Global names, numbers and strings are compared by their spelling, so `1.0` isn't `1`, and a CR LF
   inside a string isn't an LF. The order of definitions counts.
-- A local may have a keyword's name, or `else`, and then hides it. `'x` is always a quotation. A renaming
-  that hides a keyword or a name in use isn't consistent.
+- A local named `else` hides it, as one with a keyword's name does. Nothing hides a quote mark. A
+  renaming that hides a keyword or a name in use isn't consistent.
+- The warning for a form that isn't part of the language points at its opening bracket.
 - A definition in a body can't be named `define`. Its file is left out, with a warning at that name. Any
   other local can have that name, and so can a global.
 - Locals count as bound in the order that they come into scope. So the names of a body's definitions or

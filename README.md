@@ -25,6 +25,8 @@ Write one on each line of a file, as in examples/remarks.txt. Lines that start w
 | `ann.scm:2: TEXT` | The first fragment that starts on line 2 |
 | `ann.scm: TEXT` | The whole submission, so it goes to everyone in that group |
 
+A file's name can't be quoted. So one with `: ` in it can't be written, and one that starts with `#` makes the line a comment, unless a folder comes first. One that ends like `bo-10:30` needs both a line and a column, or it's read as a place in `bo-10`.
+
 Each copy gives the fragment's first and last line and column, and quotes the student's own code.
 
     $ ../../tmp/shapes remarks ../remarks.txt *.scm
@@ -63,7 +65,7 @@ Any other list is read as a call, which binds and quotes nothing, and there's no
 ## How it works
 src/syntax.stet reads a program into a flat list of nodes, and src/scopes.stet finds each local's binder. src/shapes.stet numbers the variables and interns each subtree in the hash table of src/shape_table.stet. From there on, a fragment is one 32-bit number.
 
-A thousand submissions of 2 KB each take about 60 ms, and a gigabyte takes a minute. A file can have up to 2 GiB, and needs about 14 times its size in memory, or 40 if it's all brackets. Nesting has no limit, but each level costs time for every variable that's used across it: 50,000 nested `let`s take 3 seconds. So a file that's made to be slow can hold up a run (see NOTES.md).
+A thousand submissions of 2 KB each take about 60 ms, and a gigabyte takes a minute. A file can have up to 2 GiB, and needs about 14 times its size in memory, or 40 if it's all brackets. There's no other limit on size or nesting, but each level costs time for every variable that's used across it: 50,000 nested `let`s take 3 seconds. So a file that's made to be slow can hold up a run: 20,000 variables inside 200,000 brackets (0.7 MB) take 13 seconds, and 100,000 strings with one hash (1.8 MB) take 25.
 
 ## What's proved
 These hold for every input, in a run that doesn't panic or run out of memory.
@@ -81,12 +83,12 @@ These hold for every input, in a run that doesn't panic or run out of memory.
 A few claims call the program's own functions, such as the parser and the formatters, and assume that those return.
 
 ## What's only tested
-- All of src/scopes.stet: which names are locals or quoted, where each local is bound and in what order, and what each list is for. So that renaming never changes a group rests on tests, as does the choice of tree for a program.
+- All of src/scopes.stet: which names are locals or quoted, which `λ` is a `lambda`, where each local is bound and in what order, and what each list is for. So it rests on tests that renaming never changes a group, that different `case` labels always do, and which tree a program has.
 - Which texts and remarks are accepted or refused, and whether a word is a name or a literal.
 - Reading the command line, splitting the remarks file into lines, reading a remark's file and place, and passing the remarks on to be printed. So that every copy has all of its words rests partly on tests.
 - That a file's name goes with its own text, the order of groups of one size, and the other exit codes of `remarks`.
 - What a heading, a member's line, a warning or a line of quoted code says, and the replacing of control characters.
 
-The tests compare generated programs with a separate model (src/model.tests), also with a hash under which everything collides. Those programs have top-level and inner definitions, quoted and empty lists, both kinds of bracket, spaces from outside ASCII, and locals that are named as keywords. Some are given a student's slips. slow/huge.sh, which is run by hand, tries a class of over 4 GiB.
+The tests compare generated programs with a separate model (src/model.tests), also with a hash under which everything collides. Those programs have every known form, top-level and inner definitions, quoted and empty lists, both kinds of bracket, spaces from outside ASCII, and locals, arguments and data that are named as keywords. Some are given a student's slips. slow/huge.sh, which is run by hand, tries a class of over 4 GiB.
 
 Adding to the table is proved not to panic until it holds 4 billion distinct fragments. Elsewhere, indexes and arithmetic are checked at run time. No input is known to fail such a check, but that or running out of memory would end the whole run.
