@@ -160,6 +160,15 @@ test "a malformed binding form is refused" {
   }
 }
 
+test "a definition that's named define gets the warning, even if it's called further up" {
+  call = each("(define g 2)", "(define 1 2)", "(define)")
+  above = "(let () (define g 1) {call} (define "
+  expect numbered("{above}define +) g)") fails syntax.SyntaxError {
+    mistake: :named_define,
+    offset: above.size,
+  }
+}
+
 test "a name can't be bound twice in one place" {
   text = each("(lambda (a a) a)", "(let ((a 1) (a 2)) a)", "(let () (define a 1) (define a 2) a)")
   expect numbered(text) fails syntax.SyntaxError { mistake: :bound_twice, .. }
