@@ -185,10 +185,14 @@ fn Resolver.plan_define(edit self, form: Int) {
 }
 
 fn defined_name(tree: Syntax, form: Int) -> Int {
-  target = tree.item(form, 1) else fail tree.error(:bad_define, form)
-  name = tree.item(target, 0) else target
+  name = place_of_name(tree, form) else fail tree.error(:bad_define, form)
   if tree.token(name) is not :name { fail tree.error(:bad_define, name) }
   name
+}
+
+fn place_of_name(tree: Syntax, definition: Int) -> Int? {
+  target = try tree.item(definition, 1)
+  tree.item(target, 0) else target
 }
 
 fn Resolver.plan_function(edit self, form: Int, first_parameter: Int, mistake: Mistake) {
@@ -273,15 +277,23 @@ fn Resolver.plan_do(edit self, form: Int) {
 // top level are global, and aren't bound.
 fn Resolver.enter_body(edit self, first: Int, form: Int) {
   tree = @tree
+  is_local = form != syntax.root
+
+  // A local that's named `define` is looked for first, since its calls look like definitions.
   tree.each_item(form, item => {
     if item < first or @keyword_of(item) != :define { return }
     @roles[item] = :definition
-    name = defined_name(tree, item)
-    if form == syntax.root { return }
+    if is_local
+        and place_of_name(tree, item) is some(name)
+        and tree.spelling(name) == "define".bytes {
+      fail tree.error(:named_define, name)
+    }
+  })
 
-    // It would hide the keyword of its own definition, and of those beside it.
-    if tree.spelling(name) == "define".bytes { fail tree.error(:named_define, name) }
-    @bind(name, form, first)
+  tree.each_item(form, item => {
+    if @roles[item] is not :definition { return }
+    name = defined_name(tree, item)
+    if is_local { @bind(name, form, first) }
   })
 
   @steps.push(:scan(first, tree.after(form)))

@@ -182,17 +182,44 @@ test "a foreign form is refused at its bracket wherever there's code, and is jus
   }
 }
 
+// If the word at this index stands where a definition has its name, says how deep that definition
+// is.
+fn definition_depth(words: [Text], at: Size) -> Int? {
+  start = if words[..at].last_items(2).join(" ") is "( define" {
+    at - 2
+  } else if words[..at].last_items(3).join(" ") is "( define (" {
+    at - 3
+  } else {
+    return none
+  }
+
+  words[..start].count(word => word == "(") - words[..start].count(word => word == ")")
+}
+
 test "naming any body's definition define is refused at that name" (seed: u32) {
   words = model.program(seed, 3).renamed.split(' ').map(word => "{word}")
   for at, word in words {
-    is_defined = words[..at].last_items(3).join(" ") is "( define ("
-      or words[..at].last_items(2).join(" ") is "( define"
-    if not is_defined or not word.starts_with("v") { continue }
+    depth = definition_depth(words, at) else continue
+    if not word.starts_with("v") { continue }
 
+    // Further up the same body, (h h 1) or (h define) becomes such a definition too, and is first.
     changed = words.map(one => if one == word { "define" } else { "{one}" })
-    offset = changed[..at].join(" ").size + 1
+    var first = at
+    for earlier in reverse 0..at {
+      is_in_call = words[..earlier].last_items(2).has(word)
+      if is_in_call
+          and changed[earlier] == "define"
+          and definition_depth(changed, earlier) == depth {
+        first = earlier
+      }
+    }
+
+    offset = changed[..first].join(" ").size + 1
     var shapes = ShapeTable.new()
-    expect intern_program(edit shapes, changed.join(" ")) fails syntax.SyntaxError { offset, .. }
+    expect intern_program(edit shapes, changed.join(" ")) fails syntax.SyntaxError {
+      mistake: :named_define,
+      offset,
+    }
   }
 }
 
