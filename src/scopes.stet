@@ -17,6 +17,8 @@ pub type Role =
   | do_test
   | lambda_word           // the lambda or λ that starts a form
   | definition            // a define, in a place where one is allowed
+  | in_answer             // a top-level define that's part of the answer
+  | ignored               // anything outside the answer
   | binder(local: u32)    // a local's name, where it's bound
   | variable(local: u32)  // a use of a local
 
@@ -25,8 +27,8 @@ pub data Local { binder: u32, form: u32 }
 
 // Each node has a role. Locals are numbered as they come into scope, and not by where they're
 // written, so a helper that's defined further down still comes before the parameters of its
-// callers.
-pub data Scopes { roles: List<Role>, locals: List<Local> }
+// callers. If some definitions are asked for, `answer` has their nodes and then their helpers'.
+pub data Scopes { roles: List<Role>, locals: List<Local>, answer: List<u32> = [] }
 
 // What a recursive walk would keep on the call stack. Every number is a node's index.
 type Step =
@@ -89,6 +91,9 @@ table keyword_named(name: [u8]) -> Keyword? {
   "quasiquote"          => :foreign
   else                  => none
 }
+
+// These are the names that mean something to this pass, unless a local hides them.
+pub fn is_reserved(name: [u8]) -> Bool { keyword_named(name) is not none or name == "else".bytes }
 
 // A local hides a keyword as it does any global, or else renaming a variable to `cond` would change
 // the tree. Nothing hides a quote mark.
@@ -188,6 +193,13 @@ fn defined_name(tree: Syntax, form: Int) -> Int {
   name = place_of_name(tree, form) else fail tree.error(:bad_define, form)
   if tree.token(name) is not :name { fail tree.error(:bad_define, name) }
   name
+}
+
+// Returns the name that a top-level form defines, without checking the rest of the form.
+pub fn top_level_name(tree: Syntax, form: Int) -> Int? {
+  if keyword_named(tree.spelling(try tree.item(form, 0))) != :define { return none }
+  name = try place_of_name(tree, form)
+  if tree.token(name) is :name { name } else { none }
 }
 
 fn place_of_name(tree: Syntax, definition: Int) -> Int? {

@@ -1,7 +1,7 @@
 // Rewrites a program with each local as #N, where its binder is the Nth in the text.
 fn numbered(text: Str) -> Text {
   tree = syntax.parse(text)
-  Scopes { roles, locals } = resolve(tree)
+  Scopes { roles, locals, .. } = resolve(tree)
   var rewritten = "", copied = 0
   for index, node in tree.nodes {
     binder: Int = match roles[index] {
