@@ -9,27 +9,34 @@ pub type Submission {
   pub readonly text: List<u8>,
   pub readonly fragments: List<Fragment>,
 } where fragments.size > 0
-  claim shapes.are_fragments_of(@text, @fragments)
+  claim any shown in 0..@fragments.size { shapes.are_fragments_of(@text, @fragments, shown) }
 
 pub fn Submission.shape(self) -> Shape { @fragments[0].shape }
 
+// `asked` has the names that the exercise asks for, or none if whole programs are compared.
 // `left_out` has the names of the files that couldn't be read, which a remark may still use.
 pub type Classroom {
   shapes: ShapeTable,
+  pub readonly asked: List<Text>,
   pub readonly submissions: List<Submission> = [],
   pub readonly left_out: List<Text> = [],
 }
   // Every fragment's shape is the number of its own tree.
-  claim every submission in @submissions { submission.is_interned_in(@shapes.stored()) }
+  claim every submission in @submissions { submission.is_interned_in(@shapes.stored(), @asked) }
+  // Every fragment has its own place, and an answer has that of its first definition.
+  claim every submission in @submissions {
+    shapes.program_of(submission.text, @asked) is some(program)
+      and shapes.are_fragments_of(submission.text, submission.fragments, shapes.shown_node(program))
+  }
 
-spec fn Submission.is_interned_in(self, stored: [Stored]) -> Bool {
+spec fn Submission.is_interned_in(self, stored: [Stored], asked: [Text]) -> Bool {
   every index, fragment in @fragments {
-    @tree_at(index) is some(tree) and trees.shape_of(stored, tree) == fragment.shape
+    @tree_at(index, asked) is some(tree) and trees.shape_of(stored, tree) == fragment.shape
   }
 }
 
-pub spec fn Submission.tree_at(self, index: Int) -> Tree? {
-  (try shapes.program_of(@text)).tree_at(index)
+pub spec fn Submission.tree_at(self, index: Int, asked: [Text]) -> Tree? {
+  (try shapes.program_of(@text, asked)).fragment_tree(index)
 }
 
 // Two fragments, from any two submissions, have one shape exactly when they're the same tree.
@@ -46,14 +53,17 @@ pub proof fn shapes_match_trees(
   spec first = class.submissions[one]
   spec second = class.submissions[other]
   claim (first.fragments[in_one].shape == second.fragments[in_other].shape)
-    == (first.tree_at(in_one) == second.tree_at(in_other))
+    == (first.tree_at(in_one, class.asked) == second.tree_at(in_other, class.asked))
 
-  if first.tree_at(in_one) is some(ours) and second.tree_at(in_other) is some(theirs) {
+  if first.tree_at(in_one, class.asked) is some(ours)
+      and second.tree_at(in_other, class.asked) is some(theirs) {
     trees.never_merged(class.shapes.stored(), ours, theirs)
   }
 }
 
-pub fn Classroom.new() -> Classroom { Classroom { shapes: ShapeTable.new() } }
+pub fn Classroom.new(asked: [Text] = []) -> Classroom {
+  Classroom { shapes: ShapeTable.new(), asked }
+}
 
 pub fn Classroom.leave_out(edit self, name: Str) { @left_out.push(name) }
 
@@ -71,21 +81,27 @@ pub fn Classroom.add(edit self, name: Str, text: [u8]) {
       and added.text == text
   }
 
-  claim @left_out == old @left_out
+  claim @left_out == old @left_out and @asked == old @asked
 
-  fragments = shapes.intern_program(edit @shapes, text)
-  proof others_keep_shapes(@submissions, (old @shapes).stored(), @shapes.stored())
+  fragments = shapes.intern_program(edit @shapes, text, @asked)
+  proof others_keep_shapes(@submissions, @asked, (old @shapes).stored(), @shapes.stored())
   @submissions.push(Submission { name, text, fragments })
 }
 
-proof fn others_keep_shapes(submissions: [Submission], earlier: [Stored], later: [Stored]) {
+proof fn others_keep_shapes(
+  submissions: [Submission],
+  asked: [Text],
+  earlier: [Stored],
+  later: [Stored],
+) {
   require earlier.is_prefix_of(later),
-    every submission in submissions { submission.is_interned_in(earlier) }
-  claim every submission in submissions { submission.is_interned_in(later) } by {
+    every submission in submissions { submission.is_interned_in(earlier, asked) }
+  claim every submission in submissions { submission.is_interned_in(later, asked) } by {
     prove every index, fragment in submission.fragments {
-      submission.tree_at(index) is some(tree) and trees.shape_of(later, tree) == fragment.shape
+      submission.tree_at(index, asked) is some(tree)
+        and trees.shape_of(later, tree) == fragment.shape
     } by {
-      if submission.tree_at(index) is some(kept) { trees.keeps_shape(earlier, later, kept) }
+      if submission.tree_at(index, asked) is some(kept) { trees.keeps_shape(earlier, later, kept) }
     }
   }
 }

@@ -1,8 +1,9 @@
-// shapes groups FILE...
+// shapes groups [--for NAME]... FILE...
 // shapes remarks REMARKS FILE...
 import cli
 import io
 import system
+import ./answer
 import ./classroom { Classroom, Submission }
 import ./remarks { Remarks }
 import ./report
@@ -10,10 +11,17 @@ import ./syntax
 
 // Groups students' programs by their shape, whatever their local variables are named.
 type Command =
-  | groups(files: Files)                      // list the groups of equivalent submissions
+  | groups(files: Files, Exercise)            // list the groups of equivalent submissions
   | remarks(remarks: cli.File, files: Files)  // copy each remark to wherever its fragment occurs
 
+data Exercise {
+  names: List<cli.AnyText>,  // compare just the definition of NAME, and the helpers that it uses
+}
+
 Command is cli.Cli
+Exercise is cli.Cli { names as "--for NAME" }
+
+fn Exercise.asked(self) -> List<Text> { @names.map(name => name.text()) }
 
 type Files = List<cli.File> where it.size > 0
 
@@ -26,7 +34,9 @@ const byte_order_mark = "\u{feff}"
 fn warn(message: Str) { Log.line("shapes: {system.unquoted_line(message)}") }
 
 // Returns the submissions that could be read, and the exit code. The others are reported.
-fn read_submissions(files: [cli.File]) -> (Classroom, u8) {
+fn read_submissions(files: [cli.File], asked: [Text]) -> (Classroom, u8) {
+  claim result.0.asked == asked
+
   // Every file is a submission or is known to be left out, and no name counts twice.
   claim every file in files { has_name(result.0, file.text()) }
   claim result.0.submissions.all_distinct(one => one.name)
@@ -46,7 +56,7 @@ fn read_submissions(files: [cli.File]) -> (Classroom, u8) {
       and (contents == text or contents == byte_order_mark.bytes + text)
   }
 
-  var class = Classroom.new(), names = Set<Text>()
+  var class = Classroom.new(asked), names = Set<Text>()
   for file in files {
     invariant every name in names { has_name(class, name) }
 
@@ -61,7 +71,12 @@ fn read_submissions(files: [cli.File]) -> (Classroom, u8) {
 
     text = contents.strip_prefix(byte_order_mark) else contents
     class.add(file.text(), text) catch error {
-      warn("left out {report.syntax_error(file.text(), text, error)}")
+      reason = match error {
+        syntax.SyntaxError(mistake) => report.syntax_error(file.text(), text, mistake)
+        answer.NotDefined(missing) => report.not_defined(file.text(), missing)
+      }
+
+      warn("left out {reason}")
       class.leave_out(file.text())
     }
   }
@@ -74,16 +89,17 @@ spec fn has_name(class: Classroom, name: Str) -> Bool {
   class.left_out.has(name) or any one in class.submissions { one.name == name }
 }
 
-fn print_groups(files: [cli.File]) -> u8 {
+fn print_groups(files: [cli.File], asked: [Text]) -> u8 {
   claim if succeeds {
-    any read_submissions(given) returned outcome {
+    any read_submissions(given, names) returned outcome {
       identical(given, files)
+        and names == asked
         and io.printed() == report.groups(outcome.0).bytes
         and result == outcome.1
     }
   }
 
-  (class, exit_code) = read_submissions(files)
+  (class, exit_code) = read_submissions(files, asked)
   io.with_stdout(print => print(report.groups(class)))
   exit_code
 }
@@ -91,7 +107,7 @@ fn print_groups(files: [cli.File]) -> u8 {
 fn print_remarks(remarks_file: cli.File, files: [cli.File]) -> u8 {
   // Everyone who was read gets their feedback.
   claim before print_feedback(submissions, _) {
-    last read_submissions(given) returned outcome
+    last read_submissions(given, _) returned outcome
       and identical(given, files)
       and submissions == outcome.0.submissions
   }
@@ -106,7 +122,7 @@ fn print_remarks(remarks_file: cli.File, files: [cli.File]) -> u8 {
     return could_not_start
   }
 
-  (class, reading_code) = read_submissions(files)
+  (class, reading_code) = read_submissions(files, [])
   var attached = Remarks.new(), exit_code = reading_code
   with_lf_endings = written.trim_prefix(byte_order_mark).replace("\r\n", "\n").replace("\r", "\n")
   for index, line in with_lf_endings.lines() {
@@ -132,7 +148,7 @@ fn print_feedback(submissions: [Submission], attached: Remarks) {
 
 fn run(command: Command) -> u8 {
   match command {
-    :groups(files) => print_groups(files)
+    :groups(files, exercise) => print_groups(files, exercise.asked())
     :remarks(remarks_file, files) => print_remarks(remarks_file, files)
   }
 }

@@ -39,8 +39,8 @@ test "the largest group is first, and ties keep their order" with scenarios {
 }
 
 // Groups these programs, as the files a.scm, b.scm and so on.
-fn run_groups(programs: [Str]) -> CommandResult {
-  var command = "groups"
+fn run_groups(programs: [Str], options: Str = "") -> CommandResult {
+  var command = "groups {options}"
   for at, program in programs {
     name = "{Char(u8('a' + at))}.scm"
     write_file(name, program)
@@ -479,5 +479,119 @@ test "a remark reaches the file that it names or is reported, whichever files ar
         expect result.stdout == "" and result.stderr.contains("left out notes:1: ")
       }
     }
+  })
+}
+
+fn write_sums() {
+  write_file(
+    "ann.scm",
+    "(define (go xs acc)\n  (if (null? xs) acc (go (cdr xs) (+ acc (car xs)))))\n"
+      + "(define (sum xs) (go xs 0))\n",
+  )
+  write_file(
+    "bo.scm",
+    "(define (square n) (* n n))\n(define (sum l) (loop l 0))\n(display (sum '(1 2 3)))\n"
+      + "(define (loop l total)\n  (if (null? l) total (loop (cdr l) (+ total (car l)))))\n",
+  )
+  write_file(
+    "cy.scm",
+    "(define (sum xs) (go xs 0))\n(define (go xs acc)\n"
+      + "  (if (null? xs) acc (go (cdr xs) (+ acc 1))))\n",
+  )
+  write_file(
+    "di.scm",
+    "(define (sum ns)\n  (define (iter ns a)\n"
+      + "    (if (null? ns) a (iter (cdr ns) (+ a (car ns)))))\n  (iter ns 0))\n",
+  )
+}
+
+test "with --for, helpers' names, their order and trial calls don't matter" with scenarios {
+  with_tool(() => {
+    write_sums()
+    expect run_command("groups --for sum cy.scm ann.scm di.scm bo.scm") == CommandResult {
+      stdout: "4 submissions in 3 groups\n\nGroup 1: 2 submissions\n  ann.scm\n  bo.scm\n"
+        + "\nGroup 2: 1 submission\n  cy.scm\n\nGroup 3: 1 submission\n  di.scm\n",
+    }
+  })
+}
+
+test "without --for they all do, and any name can be defined, even twice" with scenarios {
+  with_tool(() => {
+    write_sums()
+    write_file("do.scm", "(define (do x) 1)\n(define k 1)\n(define k 2)\n")
+    expect run_command("groups ann.scm bo.scm do.scm") == CommandResult {
+      stdout: "3 submissions in 3 groups\n\nGroup 1: 1 submission\n  ann.scm\n"
+        + "\nGroup 2: 1 submission\n  bo.scm\n\nGroup 3: 1 submission\n  do.scm\n",
+    }
+  })
+}
+
+test "which helper is used where still counts, as does a name that isn't defined" with scenarios {
+  with_tool(() => {
+    programs: List<Str> = [
+      "(define (f xs) (map g xs))\n(define (g x) (h (+ x k)))\n(define (h x) (g (- x 1)))\n"
+        + "(define k 2)\n",
+      "(define two 2)\n(define (length y) (first (- y 1)))\n(define (first y) (length (+ y two)))\n"
+        + "(set! two 3)\n(define (f l) (map first l))\n",
+      "(define (f xs) (map g xs))\n(define (g x) (h (+ x k)))\n(define (h x) (h (- x 1)))\n"
+        + "(define k 2)\n",
+      "(define (f xs) (map g xs))\n(define (g x) (h (+ x k)))\n(define (h x) (g (- x 1)))\n",
+      "(define (f g) (case g ((h) 'k) (else (g))))\n(define (g) 1)\n(define (h) 2)\n(define k 3)\n"
+        + "(define k 4)\n",
+      "(define (f x) (case x ((h) 'k) (else (x))))\n",
+    ]
+    expect run_groups(programs, "--for f") == CommandResult {
+      stdout: "6 submissions in 4 groups\n\nGroup 1: 2 submissions\n  a.scm\n  b.scm\n"
+        + "\nGroup 2: 2 submissions\n  e.scm\n  f.scm\n\nGroup 3: 1 submission\n  c.scm\n"
+        + "\nGroup 4: 1 submission\n  d.scm\n",
+    }
+  })
+}
+
+test "a name that's asked for isn't a helper, and counts once" with scenarios {
+  with_tool(() => {
+    programs: List<Str> = [
+      "(define (sum xs) (foldl + 0 xs))\n(define (mean xs) (/ (sum xs) (length xs)))\n",
+      "(define (total xs) (foldl + 0 xs))\n(define (mean xs) (/ (total xs) (length xs)))\n",
+      "(define (sum xs) (foldl + 0 xs))\n(define (total xs) (foldl + 0 xs))\n"
+        + "(define (mean xs) (/ (total xs) (length xs)))\n",
+      "(define (mean l) (/ (sum l) (length l)))\n(mean '(1 2))\n(define (sum l) (foldl + 0 l))\n",
+    ]
+    expect run_groups(programs, "--for mean --for sum --for mean") == CommandResult {
+      exit_code: 1,
+      stdout: "3 submissions in 2 groups\n\nGroup 1: 2 submissions\n  a.scm\n  d.scm\n"
+        + "\nGroup 2: 1 submission\n  c.scm\n",
+      stderr: "shapes: left out b.scm: there's no top-level definition of sum\n",
+    }
+  })
+}
+
+test "a file whose answer is missing or unclear is left out, with one warning" with scenarios {
+  with_tool(() => {
+    programs: List<Str> = [
+      "(define (f x) (g x))\n(define (g x) 1)\n(define (g x) 2)\n",
+      "(define (f x) x)\n(define (do x) 1)\n",
+      "(define (f x) x)\n(let (y) y)\n",
+      "(define (g) (define (f x) x) f)\n",
+      "(define (f x) x)\n",
+    ]
+    expect run_groups(programs, "--for f") == CommandResult {
+      exit_code: 1,
+      stdout: "1 submission in 1 group\n\nGroup 1: 1 submission\n  e.scm\n",
+      stderr: "shapes: left out a.scm:3:10: this name is in the answer, and is defined twice\n"
+        + "shapes: left out b.scm:2:10: with --for, a top-level definition can't be named after a "
+        + "keyword\nshapes: left out c.scm:2:7: expected a list of bindings, each as (NAME VALUE), "
+        + "and then a body\nshapes: left out d.scm: there's no top-level definition of f\n",
+    }
+  })
+}
+
+test "--for needs a name, which may be any that a program can define" with scenarios {
+  with_tool(() => {
+    expect run_command("groups ann --for").exit_code == 2
+
+    name = each("->list", "-", "μ")
+    expect run_groups(["(define {name} 1)"], "--for {name}")
+      == CommandResult { stdout: "1 submission in 1 group\n\nGroup 1: 1 submission\n  a.scm\n" }
   })
 }

@@ -1,6 +1,7 @@
 // What the command prints. Students choose their files' names and contents, so neither reaches the
 // terminal with its control characters.
 import printf { replace_control_chars }
+import ./answer { NotDefined }
 import ./classroom { Classroom, Submission }
 import ./position { Position, characters, line_at, line_start }
 import ./remarks { Occurrence, Remarks }
@@ -123,4 +124,8 @@ fn printable(text: Str) -> Text { replace_control_chars(text.replace("\t", " "))
 pub fn syntax_error(name: Str, text: [u8], error: SyntaxError) -> Text {
   place = Position {}.moved_to(text, error.offset)
   "{replace_control_chars(name)}:{place.line}:{place.column}: {error.mistake.message}"
+}
+
+pub fn not_defined(name: Str, error: NotDefined) -> Text {
+  replace_control_chars("{name}: there's no top-level definition of {error.name}")
 }

@@ -8,6 +8,29 @@ import ./trees { Items, Tree }
 
 pub data Program { text: List<u8>, nodes: List<Node>, scopes: Scopes }
 
+// If there's an answer, it stands in for the whole program, which is the first node.
+pub spec fn Program.fragment_tree(self, index: Int) -> Tree {
+  if index == 0 and not @scopes.answer.is_empty() { @answer_tree() } else { @tree_at(index) }
+}
+
+// It's the tree of a program that has just the answer's definitions, in the answer's order.
+pub spec fn Program.answer_tree(self) -> Tree {
+  :list(:program, @forms(@scopes.answer, in_order(@locals_of_forms(@scopes.answer))))
+}
+
+// The items that are these nodes, in a list that has numbered these locals.
+pub spec fn Program.forms(self, nodes: [u32], numbered: [u32]) -> Items {
+  first = nodes.first() else return :no_more
+  numbers = list_key.numbers_of(@outer_locals(first), numbered)
+  :item(@tree_at(first), numbers, @forms(nodes[1..], numbered))
+}
+
+// The last node's come first.
+pub spec fn Program.locals_of_forms(self, nodes: [u32]) -> [u32] {
+  first = nodes.first() else return []
+  @locals_of_forms(nodes[1..]) + @outer_locals(first)
+}
+
 pub spec fn Program.tree_at(self, index: Int) -> Tree {
   decreases (@nodes.size - index, 0)
 
@@ -24,6 +47,7 @@ pub spec fn Program.tree_at(self, index: Int) -> Tree {
     :binder(_) => :atom(:binder, [])
     :variable(_) => :atom(:variable, [])
     :lambda_word => :atom(:word, "lambda".bytes)
+    :ignored => :atom(:ignored_atom, spelling)
     :quoted if node.token is not :literal => :atom(:quoted_name, spelling)
     else => :atom(:word, spelling)
   }
@@ -42,6 +66,7 @@ spec fn list_kind(role: Role) -> Kind {
     :do_bindings => :do_bindings
     :do_binding => :do_binding
     :do_test => :do_test
+    :ignored => :ignored_list
     else => :list
   }
 }

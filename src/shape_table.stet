@@ -7,23 +7,25 @@
 pub type Shape = distinct u32
 
 pub type Kind =
-  | word         // a global name or a literal
-  | quoted_name  // a name that's data
-  | binder       // a local variable, where it's bound
-  | variable     // a local variable, where it's used
-  | list         // a call, or a form such as a let
-  | quoted_list  // a list that's data
-  | clause       // one branch of a cond
-  | case_clause  // one branch of a case
-  | labels       // the data that such a branch is for
-  | heading      // a defined function's name and parameters
-  | parameters   // a lambda's parameters
-  | bindings     // all of a let's bindings
-  | binding      // one of those
-  | do_bindings  // all of a do's bindings
-  | do_binding   // one of those
-  | do_test      // a do's (TEST VALUE ...)
-  | program
+  | word          // a global name or a literal
+  | quoted_name   // a name that's data
+  | binder        // a local variable, where it's bound
+  | variable      // a local variable, where it's used
+  | list          // a call, or a form such as a let
+  | quoted_list   // a list that's data
+  | clause        // one branch of a cond
+  | case_clause   // one branch of a case
+  | labels        // the data that such a branch is for
+  | heading       // a defined function's name and parameters
+  | parameters    // a lambda's parameters
+  | bindings      // all of a let's bindings
+  | binding       // one of those
+  | do_bindings   // all of a do's bindings
+  | do_binding    // one of those
+  | do_test       // a do's (TEST VALUE ...)
+  | program       // all of a submission, or all of its answer
+  | ignored_atom  // an atom that's outside the answer
+  | ignored_list  // a list that's outside the answer
 
 // The key is keys[start..end].
 type Entry { kind: Kind, start: Size, end: Size }

@@ -4,6 +4,7 @@
 // its items use, in the order that they're bound, and its key says which of them each item uses. In
 // (lambda (a b c) (- c a)), the subtraction numbers a as 0 and c as 1. Unlike a de Bruijn index,
 // that doesn't depend on what else is in scope, so a fragment has one shape wherever it is.
+import ./answer
 import ./list_key { Part }
 import ./notation { Span }
 import ./resolved { Program, in_order }
@@ -17,49 +18,59 @@ part proofs/shapes
 // One occurrence of a shape, whose text is start..end.
 pub data Fragment { shape: Shape, start: u32, end: u32 }
 
-// These are all of the text's fragments, each with its own start and end.
-pub spec fn are_fragments_of(text: [u8], fragments: [Fragment]) -> Bool {
-  fragments.map(one => Span { start: one.start, end: one.end }) == notation.spans(text)
-    and every one in fragments {
-      one.start < one.end and notation.ends_with_code(text, one.end)
-    }
+// These are all of the text's fragments, each with its own start and end. But the first, which is
+// the whole submission, has the start and end of the one at `shown`.
+pub spec fn are_fragments_of(text: [u8], fragments: [Fragment], shown: Int) -> Bool {
+  spans = notation.spans(text)
+  fragments.size == spans.size and every index, one in fragments {
+    spans.get(if index == 0 { shown } else { index }) == Span { start: one.start, end: one.end }
+      and one.start < one.end
+      and notation.ends_with_code(text, one.end)
+  }
 }
 
+// A remark on an answer is shown at its first definition.
+pub spec fn shown_node(program: Program) -> Int { program.scopes.answer.first() else 0 }
+
 // Only claims call this. It returns none for a text that's refused.
-pub fn program_of(text: [u8]) -> Program? {
+pub fn program_of(text: [u8], asked: [Text]) -> Program? {
   if text.size > syntax.max_text_bytes { return none }
   tree = syntax.parse(text) catch _ { return none }
-  found = scopes.resolve(tree) catch _ { return none }
+  found = answer.resolve(tree, asked) catch _ { return none }
   Program { text, nodes: tree.nodes, scopes: found }
 }
 
 // Each fragment's shape is the number of its own tree.
 pub spec fn have_own_shapes(fragments: [Fragment], stored: [Stored], program: Program) -> Bool {
-  every index, one in fragments { trees.shape_of(stored, program.tree_at(index)) == one.shape }
+  every index, one in fragments {
+    trees.shape_of(stored, program.fragment_tree(index)) == one.shape
+  }
 }
 
-// Returns the fragments in the order that they begin, so the first is the whole program.
-pub fn intern_program(edit shapes: ShapeTable, text: [u8]) -> List<Fragment> {
+// Returns the whole program, or its answer if any names are asked for, and then every other
+// fragment in the order that they begin.
+pub fn intern_program(edit shapes: ShapeTable, text: [u8], asked: [Text] = []) -> List<Fragment> {
   require text.size <= syntax.max_text_bytes
-  claim if succeeds { are_fragments_of(text, result) }
   claim if succeeds {
-    program_of(text) is some(program) and have_own_shapes(result, shapes.stored(), program)
+    program_of(text, asked) is some(program)
+      and are_fragments_of(text, result, shown_node(program))
+      and have_own_shapes(result, shapes.stored(), program)
   }
 
   claim (old shapes).stored().is_prefix_of(shapes.stored())
   claim if fails { shapes == old shapes }
 
   tree = syntax.parse(text)
-  intern_nodes(edit shapes, tree, scopes.resolve(tree))
+  intern_nodes(edit shapes, tree, answer.resolve(tree, asked))
 }
 
 fn intern_nodes(edit shapes: ShapeTable, tree: Syntax, found: Scopes) -> List<Fragment> {
   spec program = Program { text: tree.text, nodes: tree.nodes, scopes: found }
-  claim are_fragments_of(tree.text, result)
+  claim are_fragments_of(tree.text, result, shown_node(program))
   claim have_own_shapes(result, shapes.stored(), program)
   claim (old shapes).stored().is_prefix_of(shapes.stored())
 
-  var builder = Builder {}, fragments = List<Fragment>()
+  var builder = Builder {}, fragments = List<Fragment>(), helpers_of = Map<u32, List<u32>>()
   fragments.reserve(tree.nodes.size)
   for index, node in reverse tree.nodes {
     // Going backward, a list finds its own items on top of the stacks.
@@ -87,14 +98,39 @@ fn intern_nodes(edit shapes: ShapeTable, tree: Syntax, found: Scopes) -> List<Fr
     }
 
     fragments.push(Fragment { shape, start: node.start, end: node.end })
+    if found.roles[index] is :in_answer { helpers_of[u32(index)] = builder.newest_variables() }
   }
 
   fragments.reverse()
+  if found.answer.first() is some(first) {
+    shape = intern_answer(edit shapes, found.answer, fragments, helpers_of)
+    fragments[0] = Fragment { ..fragments[first], shape }
+  }
+
   fragments
+}
+
+// Interns a program that has just these definitions, in this order.
+fn intern_answer(
+  edit shapes: ShapeTable,
+  forms: [u32],
+  fragments: [Fragment],
+  helpers_of: Map<u32, List<u32>>,
+) -> Shape {
+  var builder = Builder {}
+  for form in reverse forms {
+    helpers = helpers_of[form]
+    builder.items.push(Item { shape: fragments[form].shape, variable_count: u32(helpers.size) })
+    builder.variables.extend(helpers)
+  }
+
+  builder.write_key(0, 0)
+  shapes.intern(:program, builder.key)
 }
 
 table kind_of(token: Token, role: Role) -> Kind {
   :program | _            => :program
+  :list    | :ignored     => :ignored_list
   :list    | :quoted      => :quoted_list
   :list    | :clause      => :clause
   :list    | :case_clause => :case_clause
@@ -107,6 +143,7 @@ table kind_of(token: Token, role: Role) -> Kind {
   :list    | :do_binding  => :do_binding
   :list    | :do_test     => :do_test
   :list    | _            => :list
+  _        | :ignored     => :ignored_atom
   _        | :binder(_)   => :binder
   _        | :variable(_) => :variable
   :literal | _            => :word
@@ -124,6 +161,11 @@ type Builder {
   variables: List<u32> = [],
   numbered: List<u32> = [],
   key: List<u8> = [],
+}
+
+// Returns the variables of the item that's on top of the stack.
+fn Builder.newest_variables(self) -> [u32] {
+  @variables[@variables.size - @items[@items.size - 1].variable_count..]
 }
 
 inline fn Builder.add_atom(

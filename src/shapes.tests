@@ -275,7 +275,7 @@ test "a program with a student's slips is refused, or else keeps its shape when 
 ) {
   text = with_slips(model.program(seed, 2).text, slips)
   var shapes = ShapeTable.new()
-  fragments = intern_program(edit shapes, text) catch error {
+  fragments = intern_program(edit shapes, text) catch syntax.SyntaxError(error) {
     expect error.offset < text.size
     return
   }

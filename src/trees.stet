@@ -16,7 +16,9 @@ pub spec fn shape_of(stored: [Stored], tree: Tree) -> Shape? {
   }
 }
 
-spec fn has_items(kind: Kind) -> Bool { kind is not :word | :quoted_name | :binder | :variable }
+spec fn has_items(kind: Kind) -> Bool {
+  kind is not :word | :quoted_name | :binder | :variable | :ignored_atom
+}
 
 // A key has its list's last item first.
 pub spec fn parts_of(stored: [Stored], items: Items) -> List<Part>? {
