@@ -110,6 +110,10 @@ pub fn Classroom.is_lone_variable(self, shape: Shape) -> Bool {
   @shapes.kind_of(shape) is :binder | :variable
 }
 
+pub fn Classroom.is_outside_answer(self, shape: Shape) -> Bool {
+  @shapes.kind_of(shape) is :ignored_atom | :ignored_list
+}
+
 // Returns the indexes of each group's submissions. The largest group is first, and ties stay in the
 // order that they were added.
 pub fn Classroom.groups(self) -> List<List<Size>> {

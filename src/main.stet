@@ -1,5 +1,5 @@
 // shapes groups [--for NAME]... FILE...
-// shapes remarks REMARKS FILE...
+// shapes remarks [--for NAME]... REMARKS FILE...
 import cli
 import io
 import system
@@ -11,8 +11,9 @@ import ./syntax
 
 // Groups students' programs by their shape, whatever their local variables are named.
 type Command =
-  | groups(files: Files, Exercise)            // list the groups of equivalent submissions
-  | remarks(remarks: cli.File, files: Files)  // copy each remark to wherever its fragment occurs
+  | groups(files: Files, Exercise)  // list the groups of equivalent submissions
+  // copy each remark to wherever its fragment occurs
+  | remarks(remarks: cli.File, files: Files, Exercise)
 
 data Exercise {
   names: List<cli.AnyText>,  // compare just the definition of NAME, and the helpers that it uses
@@ -104,11 +105,12 @@ fn print_groups(files: [cli.File], asked: [Text]) -> u8 {
   exit_code
 }
 
-fn print_remarks(remarks_file: cli.File, files: [cli.File]) -> u8 {
+fn print_remarks(remarks_file: cli.File, files: [cli.File], asked: [Text]) -> u8 {
   // Everyone who was read gets their feedback.
   claim before print_feedback(submissions, _) {
-    last read_submissions(given, _) returned outcome
+    last read_submissions(given, names) returned outcome
       and identical(given, files)
+      and names == asked
       and submissions == outcome.0.submissions
   }
 
@@ -122,7 +124,7 @@ fn print_remarks(remarks_file: cli.File, files: [cli.File]) -> u8 {
     return could_not_start
   }
 
-  (class, reading_code) = read_submissions(files, [])
+  (class, reading_code) = read_submissions(files, asked)
   var attached = Remarks.new(), exit_code = reading_code
   with_lf_endings = written.trim_prefix(byte_order_mark).replace("\r\n", "\n").replace("\r", "\n")
   for index, line in with_lf_endings.lines() {
@@ -149,7 +151,7 @@ fn print_feedback(submissions: [Submission], attached: Remarks) {
 fn run(command: Command) -> u8 {
   match command {
     :groups(files, exercise) => print_groups(files, exercise.asked())
-    :remarks(remarks_file, files) => print_remarks(remarks_file, files)
+    :remarks(remarks_file, files, exercise) => print_remarks(remarks_file, files, exercise.asked())
   }
 }
 

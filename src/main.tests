@@ -595,3 +595,88 @@ test "--for needs a name, which may be any that a program can define" with scena
       == CommandResult { stdout: "1 submission in 1 group\n\nGroup 1: 1 submission\n  a.scm\n" }
   })
 }
+
+test "a remark on the answer comes first, and one on a helper reaches it in a body" with scenarios {
+  with_tool(() => {
+    write_sums()
+    write_file(
+      "r.txt",
+      "ann.scm:1: A good accumulator.\nann.scm: Correct.\nann.scm:3:18: Say what the 0 is for.\n",
+    )
+    expect run_command("remarks --for sum r.txt ann.scm bo.scm cy.scm di.scm") == CommandResult {
+      stdout: """
+        ann.scm:3:1-3:27: Correct.
+            (define (sum xs) (go xs 0))
+        ann.scm:1:1-2:53: A good accumulator.
+            (define (go xs acc) ...
+        ann.scm:3:18-3:26: Say what the 0 is for.
+            (go xs 0)
+        bo.scm:2:1-2:27: Correct.
+            (define (sum l) (loop l 0))
+        bo.scm:2:17-2:26: Say what the 0 is for.
+            (loop l 0)
+        bo.scm:4:1-5:56: A good accumulator.
+            (define (loop l total) ...
+        cy.scm:1:18-1:26: Say what the 0 is for.
+            (go xs 0)
+        di.scm:2:3-3:53: A good accumulator.
+            (define (iter ns a) ...
+
+        """,
+    }
+  })
+}
+
+test "code outside an answer can't be remarked on, and gets no copies" with scenarios {
+  with_tool(() => {
+    write_file(
+      "a.scm",
+      "(define (g xs) (= (length xs) 0))\n(define (f xs) (g xs))\n(display (f '()))\n",
+    )
+    write_file(
+      "b.scm",
+      "(define (old l) (= (length l) 0))\n(define (f l) (if (= (length l) 0) 1 2))\n",
+    )
+    write_file(
+      "r.txt",
+      "a.scm:1:16: Use null? instead.\na.scm:3: Remove this.\na.scm:2:17: Rename this.\n"
+        + "b.scm:1:17: Not used.\n",
+    )
+    outside = "that's outside the answer, which is the definitions asked for and their helpers"
+    expect run_command("remarks --for f r.txt a.scm b.scm") == CommandResult {
+      exit_code: 1,
+      stdout: "a.scm:1:16-1:32: Use null? instead.\n    (= (length xs) 0)\n"
+        + "b.scm:2:19-2:34: Use null? instead.\n    (= (length l) 0)\n",
+      stderr: "shapes: left out r.txt:2: {outside}\n"
+        + "shapes: left out r.txt:3: that's a local variable by itself, or a helper's name, which "
+        + "would match every other one\nshapes: left out r.txt:4: {outside}\n",
+    }
+  })
+}
+
+test "the command line orders the helpers, and says where an answer is shown" with scenarios {
+  with_tool(() => {
+    helpers = "(define (inc x) (+ x 1))\n(define (dbl x) (* x 2))\n"
+    write_file("a.scm", "(define (p x) (inc (dbl x)))\n(define (q x) (dbl x))\n{helpers}")
+    write_file(
+      "b.scm",
+      "(define (twice n) (* n 2))\n(define (q n) (twice n))\n(define (next n) (+ n 1))\n"
+        + "(define (p n) (next (twice n)))\n",
+    )
+    write_file("c.scm", "(define (p x) (inc (dbl x)))\n(define (q x) (inc x))\n{helpers}")
+    write_file("r.txt", "a.scm:1:15: Well composed.\nb.scm: Full marks.\n")
+    expect run_command("remarks --for q --for p r.txt a.scm b.scm c.scm") == CommandResult {
+      stdout: """
+        a.scm:2:1-2:22: Full marks.
+            (define (q x) (dbl x))
+        a.scm:1:15-1:27: Well composed.
+            (inc (dbl x))
+        b.scm:2:1-2:24: Full marks.
+            (define (q n) (twice n))
+        b.scm:4:15-4:30: Well composed.
+            (next (twice n))
+
+        """,
+    }
+  })
+}

@@ -13,6 +13,8 @@ pub table Problem | message: Str {
   ambiguous_file  | "several submissions have that name, so give more of its path"
   no_fragment     | "no fragment starts there"
   lone_variable   | "that's a local variable by itself, which would match every other one"
+  lone_name       | "that's a local variable by itself, or a helper's name, which would match every other one"
+  outside_answer  | "that's outside the answer, which is the definitions asked for and their helpers"
 }
 
 pub fn Remarks.new() -> Remarks { Remarks { by_shape: Map() } }
@@ -65,13 +67,20 @@ fn Remarks.attach(edit self, class: Classroom, submission: Submission, place: Pl
     @by_shape.get(shape) is some(kept) and earlier.is_prefix_of(kept)
   }
 
-  // It's refused only if no fragment is there, or just a local's name.
+  // It's refused only if no fragment is there, or one that's outside the answer, or just the name
+  // of a local or a helper.
   claim succeeds
-    == (fragment_at(submission, place) is some(found) and not class.is_lone_variable(found.shape))
+    == (fragment_at(submission, place) is some(found)
+      and not class.is_outside_answer(found.shape)
+      and not class.is_lone_variable(found.shape))
   claim if fails { identical(self, old self) }
 
   fragment = fragment_at(submission, place) else fail Problem.no_fragment
-  if class.is_lone_variable(fragment.shape) { fail Problem.lone_variable }
+  if class.is_outside_answer(fragment.shape) { fail Problem.outside_answer }
+  if class.is_lone_variable(fragment.shape) {
+    fail if class.asked.is_empty() { Problem.lone_variable } else { Problem.lone_name }
+  }
+
   @by_shape.get_or_insert(fragment.shape, []).push_unique(remark)
 }
 
@@ -183,6 +192,9 @@ pub fn Remarks.occurrences_in(self, submission: Submission) -> List<Occurrence> 
     invariant occurrences.size == @marked(submission.fragments[..done]).size
 
     if not @by_shape.has(fragment.shape) { continue }
+
+    // An answer comes first, even if it's shown further down than the next fragment.
+    if fragment.start < start.offset { start = Position {} }
     start = start.moved_to(submission.text, fragment.start)
     end = start.moved_to(submission.text, fragment.end)
     occurrences.push(Occurrence { shape: fragment.shape, start, end })

@@ -1,7 +1,7 @@
 import ./model
 
-fn class_of(files: [(Str, Str)]) -> Classroom {
-  var class = Classroom.new()
+fn class_of(files: [(Str, Str)], asked: [Text] = []) -> Classroom {
+  var class = Classroom.new(asked)
   for (name, text) in files { class.add(name, text) }
   class
 }
@@ -59,6 +59,34 @@ test "a function's heading isn't taken for a call or for a lambda's parameters" 
   class = class_of([("a", "(main)\n(lambda (a b) 1)"), ("b", "(define (main) (define (g x) 1) g)")])
   expect copies(class, "a:1: Don't call it.") == ["a:1:1-1:6"]
   expect copies(class, "a:2:9: Why two?") == ["a:2:9-2:13"]
+}
+
+test "a line's first fragment is its place, even if only a later one is in the answer" {
+  class = class_of([("a", "1 (define f 1)\n(define g f)")], ["f"])
+  for place in ["1", "1:1", "2", "2:11"] {
+    expect copies(class, "a:{place}: why?") fails Problem.outside_answer
+  }
+
+  expect copies(class, "a:1:2: why?") fails Problem.no_fragment
+  expect copies(class, "a:1:13: why?") == ["a:1:13-1:13"]
+}
+
+test "a remark can be about a name that's asked for, but not about a helper's" {
+  class = class_of([("a", "(define f (g f))\n(define g 1)")], ["f"])
+  expect copies(class, "a:1:9: why?") == ["a:1:9-1:9", "a:1:14-1:14"]
+  expect copies(class, each("a:1:12: why?", "a:2:9: why?")) fails Problem.lone_name
+}
+
+test "a helper matches a local that's bound before the others, and not a built-in" {
+  class = class_of(
+    [
+      ("a", "(define (f x) (length x))\n(define length 1)"),
+      ("b", "(define (f g x) (g x) (x g))"),
+      ("c", "(define (f x) (length x))"),
+    ],
+    ["f"],
+  )
+  expect copies(class, "a:1:15: why?") == ["a:1:15-1:24", "b:1:17-1:21"]
 }
 
 test "a remark is copied to just the places that the model gives" (seed: u32, choice: u16) {
