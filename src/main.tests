@@ -1,4 +1,5 @@
 // These tests run the real main on a simulated machine.
+import random { Rng }
 import server/scenarios { CommandResult, run_command, write_file }
 import ./model
 
@@ -417,6 +418,21 @@ fn hand_in(
   (accepted, left_out)
 }
 
+// What should be printed for these groups, which have at most six members each.
+fn listing_of(groups: [List<Text>]) -> Text {
+  var listed = List<Text>()
+  for size in reverse 1..7 {
+    for names in groups {
+      if names.size != size { continue }
+      heading = "Group {listed.size + 1}: {size.with_noun("submission", "submissions")}"
+      listed.push("\n{heading}\n  {names.join("\n  ")}\n")
+    }
+  }
+
+  "{groups.sum(names => names.size).with_noun("submission", "submissions")} in "
+    + "{groups.size.with_noun("group", "groups")}\n{listed.join("")}"
+}
+
 test "everyone is printed in the group that the model gives, or reported" (
   seed: u32,
   works: [Work; 6],
@@ -430,19 +446,8 @@ test "everyone is printed in the group that the model gives, or reported" (
       groups.get_or_insert(programs[one.approach].parts[0].meaning, []).push(one.name)
     }
 
-    var expected = List<Text>()
-    for size in reverse 1..7 {
-      for _, names in groups {
-        if names.size != size { continue }
-        heading = "Group {expected.size + 1}: {size.with_noun("submission", "submissions")}"
-        expected.push("\n{heading}\n  {names.join("\n  ")}\n")
-      }
-    }
-
     result = run_command("groups {roll.map(student => "s{student}").join(" ")}")
-    expect result.stdout
-      == "{accepted.size.with_noun("submission", "submissions")} in "
-        + "{groups.size.with_noun("group", "groups")}\n{expected.join("")}"
+    expect result.stdout == listing_of(groups.values())
     expect result.exit_code == if left_out.is_empty() { 0 } else { 1 }
     expect result.stderr.lines().map(line => "{line.trim_prefix("shapes: left out ").cut(':').0}")
       == left_out
@@ -678,5 +683,108 @@ test "the command line orders the helpers, and says where an answer is shown" wi
 
         """,
     }
+  })
+}
+
+// `warnings` has how the warning for each student who's left out should begin and end.
+data DrawnClass {
+  options: Text,
+  accepted: Map<Text, model.Program> = Map(),
+  warnings: List<(Text, Text)> = [],
+}
+
+const drawn_students = "s0 s1 s2 s3 s4 s5"
+
+// Everyone starts from the same forms, and shuffles them. Some rewrite one, or swap two names.
+fn hand_in_solutions(edit rng: Rng) -> DrawnClass {
+  asked = List.filled_by(1 + rng.below(3), _ => model.globals[rng.below(model.globals.size)])
+  var class = DrawnClass { options: asked.map(name => "--for {name}").join(" ") }
+  original = model.draw_forms(edit rng)
+  for student in drawn_students.words() {
+    var forms = copy original
+    (one, other) = (rng.below(forms.size), rng.below(forms.size))
+    if rng.chance(0.3) { forms[one].seed = rng.below(1 << 30) }
+    if rng.chance(0.2) {
+      (forms[one].name, forms[other].name) = (original[other].name, original[one].name)
+    }
+
+    rng.shuffle(edit forms)
+
+    match model.solution(forms, asked) {
+      :accepted(program, _) => {
+        write_file(student, program.text)
+        class.accepted[student] = program
+      }
+      :refused(text, warning_end) => {
+        write_file(student, text)
+        class.warnings.push(("shapes: left out {student}:", warning_end))
+      }
+    }
+  }
+
+  class
+}
+
+fn expect_warnings(result: CommandResult, warnings: [(Text, Text)]) {
+  expect result.exit_code == if warnings.is_empty() { 0 } else { 1 }
+  expect result.stderr.lines().size == warnings.size
+  for at, line in result.stderr.lines() {
+    expect line.starts_with(warnings[at].0) and line.ends_with(warnings[at].1)
+  }
+}
+
+test "with --for, everyone is in the group that the model gives, or is reported" (seed: u32)
+    with scenarios {
+  with_tool(() => {
+    var rng = random.new(seed), groups = Map<Text, List<Text>>()
+    class = hand_in_solutions(edit rng)
+    for name, program in class.accepted {
+      groups.get_or_insert(program.parts[0].meaning, []).push(name)
+      if rng.chance(0.5) { write_file(name, program.renamed) }
+    }
+
+    result = run_command("groups {class.options} {drawn_students}")
+    expect result.stdout == listing_of(groups.values())
+    expect_warnings(result, class.warnings)
+  })
+}
+
+test "with --for, remarks reach just the places that the model gives, in order" (seed: u32)
+    with scenarios {
+  with_tool(() => {
+    var rng = random.new(seed)
+    class = hand_in_solutions(edit rng)
+    var notes = "", warnings = copy class.warnings, by_meaning = Map<Text, List<Text>>()
+    for number, name in class.accepted.keys().flat_map(name => [name, name, name]) {
+      parts = class.accepted[name].parts
+      start = parts[1 + rng.below(parts.size - 1)].span.cut('-').0
+      is_whole = rng.chance(0.15)
+      notes.add(if is_whole { "{name}: R{number}\n" } else { "{name}:{start}: R{number}\n" })
+
+      there = parts[1..].filter(part => part.span.starts_with("{start}-"))
+      meaning = if is_whole { parts[0].meaning } else { there[0].meaning }
+      prefix = "shapes: left out notes:{number + 1}: "
+      if meaning == model.outside {
+        warnings.push(("{prefix}that's outside the answer", ""))
+      } else if meaning is "outer0 " | "binds:outer0 " {
+        warnings.push(("{prefix}that's a local variable by itself, or a helper's name", ""))
+      } else {
+        by_meaning.get_or_insert(meaning, []).push("R{number}")
+      }
+    }
+
+    var expected = List<Text>()
+    for name, program in class.accepted {
+      for part in program.parts {
+        remarks = by_meaning.get(part.meaning) else continue
+        for remark in remarks { expected.push("{name}:{part.span}: {remark}") }
+      }
+    }
+
+    write_file("notes", notes)
+    result = run_command("remarks {class.options} notes {drawn_students}")
+    expect result.stdout.lines().filter(line => not line.starts_with(" ")).join("\n")
+      == expected.join("\n")
+    expect_warnings(result, warnings)
   })
 }

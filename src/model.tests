@@ -50,30 +50,143 @@ type Word {
 // to differ.
 type Variable { name: Text, form: Int, batch: Int }
 
-// A scope is a list of indexes into `variables`, with the innermost last.
-type Writer { rng: Rng, words: List<Word> = [], variables: List<Variable> = [] }
+// A scope is a list of indexes into `variables`, with the innermost last. Code mentions
+// `mentioned`.
+type Writer {
+  rng: Rng,
+  mentioned: List<Text> = names,
+  words: List<Word> = [],
+  variables: List<Variable> = [],
+}
 
 pub fn program(seed: Int, depth: Int) -> Program {
   var writer = Writer { rng: random.new(seed) }
   for _ in 0..1 + writer.rng.below(3) { writer.top_level_form(depth) }
   writer.name_locals_as_keywords()
-  (text, starts, ends) = writer.lay_out()
-  last_word = writer.words.size - 1
+  all = Extent { first: 0, last: writer.words.size - 1 }
+  writer.finish("program {writer.meaning(all.first, all.last)}", [all])
+}
+
+// The words from `first` to `last`, including both.
+type Extent { first: Int, last: Int }
+
+// The meaning of each part that isn't in the answer.
+pub const outside = "outside"
+
+// Only the words in `counted` mean anything. The whole is shown at the first of those.
+fn Writer.finish(edit self, whole: Str, counted: [Extent]) -> Program {
+  (text, starts, ends) = @lay_out()
   var parts: List<Part> = [
-    Part {
-      meaning: "program {writer.meaning(0, last_word)}",
-      span: "{starts[0]}-{ends[last_word]}",
-    },
+    Part { meaning: whole, span: "{starts[counted[0].first]}-{ends[counted[0].last]}" },
   ]
-  for first, word in writer.words {
+  for first, word in @words {
     if word.text == ")" { continue }
-    last = writer.last_word_of(first)
-    parts.push(Part { meaning: writer.meaning(first, last), span: "{starts[first]}-{ends[last]}" })
+    last = @last_word_of(first)
+    is_counted = counted.any(extent => extent.first <= first <= extent.last)
+    meaning: Text = if is_counted { @meaning(first, last) } else { outside }
+    parts.push(Part { meaning, span: "{starts[first]}-{ends[last]}" })
   }
 
-  renamed =
-    writer.words.map(word => if word.variable is some(id) { "v{id}" } else { "{word.text}" })
+  renamed = @words.map(word => if word.variable is some(id) { "v{id}" } else { "{word.text}" })
   Program { text, renamed: renamed.join(" "), parts }
+}
+
+// A top-level form, whose code depends only on its seed. If it has no name, it's an expression.
+pub data Form { name: Text?, seed: Int }
+
+// Locals hide the first three of these, and never the rest.
+pub const globals: List<Text> = names + ["c", "length"]
+
+// Defines most of the globals, and one of them twice now and then, among some expressions.
+pub fn draw_forms(edit rng: Rng) -> List<Form> {
+  var forms: List<Form> = [Form { name: none, seed: rng.below(1 << 30) }]
+  for name in globals {
+    if rng.chance(0.92) { forms.push(Form { name, seed: rng.below(1 << 30) }) }
+    if rng.chance(0.03) { forms.push(Form { name, seed: rng.below(1 << 30) }) }
+  }
+
+  rng.shuffle(edit forms)
+  forms
+}
+
+// A program as it's seen with --for. Its first part is its answer, and `renamed` has other names
+// for its helpers too.
+pub type Solution =
+  | accepted(program: Program, helper_count: Int)
+  | refused(text: Text, warning_end: Text)
+
+pub fn solution(forms: [Form], asked: [Text]) -> Solution {
+  var writer = Writer { rng: random.new(0), mentioned: globals }
+  var defined = Map<Text, List<Extent>>()
+  for form in forms {
+    writer.rng = random.new(form.seed)
+    first = writer.words.size
+    if form.name is some(name) {
+      writer.definition(Word { text: name }, [], 1)
+      defined.get_or_insert(name, []).push(Extent { first, last: writer.words.size - 1 })
+    } else {
+      writer.expression([], 2)
+    }
+  }
+
+  writer.name_locals_as_keywords()
+  if asked.first_where(name => not defined.has(name)) is some(name) {
+    return :refused(writer.lay_out().0, "definition of {name}")
+  }
+
+  met = writer.names_met(asked, defined)
+  if met.any(name => defined[name].size > 1) {
+    return :refused(writer.lay_out().0, "defined twice")
+  }
+
+  helpers = met.filter(name => not asked.has(name))
+  first_helper = writer.variables.size
+  for rank, name in helpers {
+    writer.bind_helper(name, defined[name][0], rank - helpers.size)
+  }
+
+  // Answers are equal if their definitions are, and they mention the same helpers in the same
+  // places.
+  answer = met.map(name => defined[name][0])
+  var whole = "answer"
+  for extent in answer {
+    whole.add(" {writer.meaning(extent.first, extent.last)}")
+    for word in writer.words[extent.first..extent.last] {
+      if word.variable is some(id) and id >= first_helper { whole.add("#{id - first_helper}") }
+    }
+  }
+
+  :accepted(writer.finish(whole, answer), helpers.size)
+}
+
+fn Word.is_global(self) -> Bool { @variable is none and @tag == "" }
+
+// Reads all that it has met again and again, until that meets nothing new.
+fn Writer.names_met(self, asked: [Text], defined: Map<Text, List<Extent>>) -> List<Text> {
+  var met = List<Text>()
+  for name in asked { met.push_unique(name) }
+  for _ in globals {
+    for name in copy met {
+      extent = defined[name][0]
+      for word in @words[extent.first..extent.last] {
+        if word.is_global() and defined.has(word.text) { met.push_unique(word.text) }
+      }
+    }
+  }
+
+  met
+}
+
+// Makes a helper a local of a form that starts before the text does.
+fn Writer.bind_helper(edit self, name: Str, definition: Extent, form: Int) {
+  id = @variables.size
+  @variables.push(Variable { name, form, batch: id })
+  for edit word in @words {
+    if word.is_global() and word.text == name { word.variable = id }
+  }
+
+  has_heading = @words[definition.first + 2].text == "("
+  @words[definition.first + if has_heading { 3 } else { 2 }].tag = "binds:"
 }
 
 fn Writer.put(edit self, text: Str, tag: Str = "") { @words.push(Word { text, tag }) }
@@ -132,7 +245,7 @@ fn Writer.expression(edit self, scope: List<Int>, depth: Int) {
   match @rng.below(if depth == 0 { 2 } else { 14 }) {
     0 if @rng.chance(0.3) => return @put(literals[@rng.below(literals.size)])
     0 | 1 => {
-      name = names[@rng.below(names.size)]
+      name = @mentioned[@rng.below(@mentioned.size)]
       variable: Int? = scope.last_where(id => @variables[id].name == name)
       return @words.push(Word { text: name, variable, scope })
     }
@@ -388,4 +501,16 @@ test "each keyword is sometimes the name of a local that's called" {
   }
 
   expect keywords.filter(keyword => not called.has(keyword)) == []
+}
+
+test "solutions have anything from no helpers to four, and some are refused for each reason" {
+  var outcomes = Set<Text>(), rng = random.new(0)
+  for _ in 0..300 {
+    outcomes.add(match solution(draw_forms(edit rng), ["c"]) {
+      :accepted(_, helper_count) => "{helper_count}"
+      :refused(_, warning_end) => warning_end
+    })
+  }
+
+  expect outcomes == Set.of(["0", "1", "2", "3", "4", "defined twice", "definition of c"])
 }

@@ -1,3 +1,4 @@
+import random
 import ./model
 
 // Says whether a fragment of one program has the shape of a fragment of another. Each program is
@@ -281,4 +282,54 @@ test "a program with a student's slips is refused, or else keeps its shape when 
   }
 
   expect intern_program(edit shapes, with_fresh_names(text))[0].shape == fragments[0].shape
+}
+
+// Returns the answer's shape, and then those of the fragments in it, in no order of the text's.
+fn answer_shapes(edit shapes: ShapeTable, text: Str, asked: [Text]) -> List<u32> {
+  fragments = intern_program(edit shapes, text, asked)
+  inside =
+    fragments[1..].filter(one => shapes.kind_of(one.shape) is not :ignored_atom | :ignored_list)
+  [u32(fragments[0].shape)] + inside.map(one => u32(one.shape)).sorted()
+}
+
+test "renaming helpers, reordering and adding unused code change no shape in an answer" (
+  seed: u32,
+) {
+  var rng = random.new(seed), shapes = ShapeTable.new()
+  asked = rng.sample(model.globals, 1 + rng.below(2))
+  var forms = model.draw_forms(edit rng)
+  :accepted(original, _) = model.solution(forms, asked) else return
+
+  forms.retain(form => form.name is not none)
+  for _ in 0..rng.below(4) {
+    forms.push(model.Form {
+      name: if rng.chance(0.5) { "unused" } else { none },
+      seed: rng.below(1 << 30),
+    })
+  }
+
+  rng.shuffle(edit forms)
+  :accepted(changed, _) = model.solution(forms, asked) else panic("its answer is the same")
+  expected = answer_shapes(edit shapes, original.text, asked)
+  expect answer_shapes(edit shapes, changed.renamed, asked) == expected
+}
+
+// Many of these have definitions of the same shapes, so only the answer's own key tells them apart.
+test "answers that differ only in which helper is used where are never merged" {
+  var shapes = if each(false, true) { ShapeTable.new(hash_factor: 0) } else { ShapeTable.new() }
+  var seen = Set<Shape>()
+  for wiring in 0..27 {
+    (p, q, r) = (wiring % 3, wiring / 3 % 3, wiring / 9)
+    text = "(define f (h0 h1 h2)) (define h0 (h{p})) (define h1 (h{q})) (define h2 (h{r}))"
+    seen.add(intern_program(edit shapes, text, ["f"])[0].shape)
+  }
+
+  expect seen.size == 27
+}
+
+test "the order of a body's definitions still counts in an answer" {
+  var shapes = ShapeTable.new()
+  first = intern_program(edit shapes, "(define (f) (define a 1) (define b 2) (a b))", ["f"])
+  second = intern_program(edit shapes, "(define (f) (define b 2) (define a 1) (a b))", ["f"])
+  expect first[0].shape != second[0].shape
 }
