@@ -61,13 +61,41 @@ pub fn intern_program(edit shapes: ShapeTable, text: [u8], asked: [Text] = []) -
   claim if fails { shapes == old shapes }
 
   tree = syntax.parse(text)
-  intern_nodes(edit shapes, tree, answer.resolve(tree, asked))
+  intern_resolved(edit shapes, tree, answer.resolve(tree, asked))
 }
 
-fn intern_nodes(edit shapes: ShapeTable, tree: Syntax, found: Scopes) -> List<Fragment> {
+fn intern_resolved(edit shapes: ShapeTable, tree: Syntax, found: Scopes) -> List<Fragment> {
   spec program = Program { text: tree.text, nodes: tree.nodes, scopes: found }
   claim are_fragments_of(tree.text, result, shown_node(program))
   claim have_own_shapes(result, shapes.stored(), program)
+  claim (old shapes).stored().is_prefix_of(shapes.stored())
+
+  (nodes, helpers_of) = intern_nodes(edit shapes, tree, found)
+  var fragments = nodes
+  first = found.answer.first() else return fragments
+
+  spec earlier = shapes.stored()
+  shape = intern_answer(edit shapes, tree, found, fragments, helpers_of)
+  prove every index, one in fragments {
+    trees.shape_of(shapes.stored(), program.tree_at(index)) == one.shape
+  } by {
+    trees.keeps_shape(earlier, shapes.stored(), program.tree_at(index))
+  }
+
+  fragments[0] = Fragment { ..fragments[first], shape }
+  fragments
+}
+
+// Returns a fragment for each node, and the helpers that each of the answer's definitions mentions.
+fn intern_nodes(
+  edit shapes: ShapeTable,
+  tree: Syntax,
+  found: Scopes,
+) -> (List<Fragment>, Map<u32, List<u32>>) {
+  spec program = Program { text: tree.text, nodes: tree.nodes, scopes: found }
+  claim are_fragments_of(tree.text, result.0, 0)
+  claim have_node_shapes(result.0, shapes.stored(), program)
+  claim are_outer_locals(result.1, program)
   claim (old shapes).stored().is_prefix_of(shapes.stored())
 
   var builder = Builder {}, fragments = List<Fragment>(), helpers_of = Map<u32, List<u32>>()
@@ -83,6 +111,8 @@ fn intern_nodes(edit shapes: ShapeTable, tree: Syntax, found: Scopes) -> List<Fr
     invariant every at, one in fragments {
       trees.shape_of(shapes.stored(), program.tree_at(tree.nodes.size - 1 - at)) == one.shape
     }
+
+    invariant are_outer_locals(helpers_of, program)
 
     spec earlier = shapes.stored()
     shape = if node.token is :list | :program {
@@ -102,30 +132,42 @@ fn intern_nodes(edit shapes: ShapeTable, tree: Syntax, found: Scopes) -> List<Fr
   }
 
   fragments.reverse()
-  if found.answer.first() is some(first) {
-    shape = intern_answer(edit shapes, found.answer, fragments, helpers_of)
-    fragments[0] = Fragment { ..fragments[first], shape }
-  }
-
-  fragments
+  (fragments, helpers_of)
 }
 
-// Interns a program that has just these definitions, in this order.
+// Interns a program that has just the answer's definitions, in the answer's order.
 fn intern_answer(
   edit shapes: ShapeTable,
-  forms: [u32],
+  tree: Syntax,
+  found: Scopes,
   fragments: [Fragment],
   helpers_of: Map<u32, List<u32>>,
 ) -> Shape {
+  spec program = Program { text: tree.text, nodes: tree.nodes, scopes: found }
+  proved require have_node_shapes(fragments, shapes.stored(), program)
+  proved require are_outer_locals(helpers_of, program)
+  claim trees.shape_of(shapes.stored(), program.answer_tree()) == result
+  claim (old shapes).stored().is_prefix_of(shapes.stored())
+
   var builder = Builder {}
-  for form in reverse forms {
+  for at, form in reverse found.answer {
+    invariant are_forms(builder.items, shapes.stored(), program, found.answer[at..])
+    invariant builder.variables == program.locals_of_forms(found.answer[at..])
+
     helpers = helpers_of[form]
     builder.items.push(Item { shape: fragments[form].shape, variable_count: u32(helpers.size) })
     builder.variables.extend(helpers)
   }
 
   builder.write_key(0, 0)
-  shapes.intern(:program, builder.key)
+  spec earlier = shapes.stored()
+  proof form_parts_agree(
+    builder.items, builder.variables, builder.numbered, earlier, program, found.answer,
+  )
+
+  shape = shapes.intern(:program, builder.key)
+  proof trees.keeps_parts(earlier, shapes.stored(), program.forms(found.answer, builder.numbered))
+  shape
 }
 
 table kind_of(token: Token, role: Role) -> Kind {

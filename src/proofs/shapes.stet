@@ -109,3 +109,42 @@ spec fn parts_of(items: [Item], variables: [u32], numbered: [u32]) -> [Part] {
   parts_of(earlier, variables, numbered)
     + [Part { shape: last.shape, numbers: list_key.numbers_of(used, numbered) }]
 }
+
+spec fn have_node_shapes(fragments: [Fragment], stored: [Stored], program: Program) -> Bool {
+  every index, one in fragments { trees.shape_of(stored, program.tree_at(index)) == one.shape }
+}
+
+spec fn are_outer_locals(locals_of: Map<u32, List<u32>>, program: Program) -> Bool {
+  every node, locals in locals_of { locals == program.outer_locals(node) }
+}
+
+// These stand for those nodes, with the first on top.
+spec fn are_forms(items: [Item], stored: [Stored], program: Program, nodes: [u32]) -> Bool {
+  decreases items.size
+  claim if result { variable_total(items) == program.locals_of_forms(nodes).size }
+
+  first = nodes.first() else return items.is_empty()
+  top = items.last() else return false
+  trees.shape_of(stored, program.tree_at(first)) == top.shape
+    and top.variable_count == program.outer_locals(first).size
+    and are_forms(items[..items.size - 1], stored, program, nodes[1..])
+}
+
+proof fn form_parts_agree(
+  items: [Item],
+  variables: [u32],
+  numbered: [u32],
+  stored: [Stored],
+  program: Program,
+  nodes: [u32],
+) {
+  require are_forms(items, stored, program, nodes),
+    program.locals_of_forms(nodes).is_prefix_of(variables)
+  decreases items.size
+  claim trees.parts_of(stored, program.forms(nodes, numbered))
+    == parts_of(items, variables, numbered)
+
+  if items.size > 0 {
+    form_parts_agree(items[..items.size - 1], variables, numbered, stored, program, nodes[1..])
+  }
+}
