@@ -12,23 +12,46 @@ type Definitions = Map<List<u8>, Definition>
 
 // If no names are asked for, the whole program counts as it's written.
 pub fn resolve(tree: Syntax, asked: [Text]) -> Scopes {
+  // There's an answer just when a name is asked for, and it starts with the first name's
+  // definition.
+  claim if succeeds { result.answer.is_empty() == asked.is_empty() }
+  claim if succeeds and result.answer.first() is some(form) {
+    scopes.top_level_name(tree, form) is some(name) and tree.spelling(name) == asked[0].bytes
+  }
+
+  claim if succeeds and asked.is_empty() { result == scopes.resolve(tree) }
+
   if asked.is_empty() { return scopes.resolve(tree) }
 
   // A keyword's name is refused first, since a call of that definition looks like a malformed form.
   defined = top_level_definitions(tree)
   found = scopes.resolve(tree)
 
-  var wanted = Set<List<u8>>()
-  for name in asked {
-    if not defined.has(name.bytes) { fail NotDefined { name } }
-    wanted.add(name.bytes)
+  var wanted = List<Definition>()
+  for at, name in asked {
+    invariant if at == 0 {
+      wanted.is_empty()
+    } else {
+      wanted.size > 0 and defined.get(asked[0].bytes) == wanted[0]
+    }
+
+    wanted.push_unique(defined.get(name.bytes) else fail NotDefined { name })
   }
 
   answer = with_helpers(tree, found, defined, wanted)
+  prove answer.size > 0 and defined.get(asked[0].bytes) == answer[0]
+  prove scopes.top_level_name(tree, answer[0].form) == answer[0].name
   narrowed(tree, found, answer, answer[wanted.size..])
 }
 
 fn top_level_definitions(tree: Syntax) -> Definitions {
+  claim if succeeds {
+    every spelling, definition in result {
+      scopes.top_level_name(tree, definition.form) == definition.name
+        and tree.spelling(definition.name) == spelling
+    }
+  }
+
   var defined = Definitions()
   tree.each_item(syntax.root, form => {
     name = scopes.top_level_name(tree, form) else return
@@ -42,14 +65,16 @@ fn top_level_definitions(tree: Syntax) -> Definitions {
   defined
 }
 
-// Returns the definitions of these names, and then their helpers in the order that they're met.
+// Returns the wanted definitions, and then their helpers in the order that they're met.
 fn with_helpers(
   tree: Syntax,
   found: Scopes,
   defined: Definitions,
-  wanted: Set<List<u8>>,
+  wanted: [Definition],
 ) -> List<Definition> {
-  var answer = wanted.map(name => defined[name])
+  claim if succeeds { wanted.is_prefix_of(result) }
+
+  var answer = copy wanted
   var met = Set.of(answer.map(definition => definition.form)), done = 0
   while done < answer.size {
     definition = answer[done]
@@ -77,6 +102,9 @@ fn global_at(tree: Syntax, found: Scopes, index: Int) -> [u8]? {
 
 // Ignores all that's outside the answer, and binds its helpers before every other local.
 fn narrowed(tree: Syntax, found: Scopes, answer: [Definition], helpers: [Definition]) -> Scopes {
+  claim result.answer.size == answer.size
+    and every at, definition in answer { result.answer[at] == definition.form }
+
   var locals = List<Local>(), helper_by_name = Map<List<u8>, u32>()
   for number, helper in helpers {
     locals.push(Local { binder: u32(helper.name), form: syntax.root })

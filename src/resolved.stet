@@ -153,6 +153,27 @@ proof fn items_ignore_names(first: Program, second: Program, from: Int, to: Int,
   }
 }
 
+// Helpers are locals, so the same goes for their names and an answer's tree.
+pub proof fn answer_ignores_names(first: Program, second: Program) {
+  require differ_only_in_local_names(first, second)
+  claim first.answer_tree() == second.answer_tree()
+
+  nodes = first.scopes.answer
+  forms_ignore_names(first, second, nodes, in_order(first.locals_of_forms(nodes)))
+}
+
+proof fn forms_ignore_names(first: Program, second: Program, nodes: [u32], numbered: [u32]) {
+  require differ_only_in_local_names(first, second)
+  decreases nodes.size
+  claim first.forms(nodes, numbered) == second.forms(nodes, numbered)
+  claim first.locals_of_forms(nodes) == second.locals_of_forms(nodes)
+
+  if nodes.first() is some(node) {
+    names_are_ignored(first, second, node)
+    forms_ignore_names(first, second, nodes[1..], numbered)
+  }
+}
+
 spec fn differ_only_in_local_names(first: Program, second: Program) -> Bool {
   first.scopes == second.scopes
     and first.nodes.size == second.nodes.size
