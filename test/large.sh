@@ -56,3 +56,46 @@ sed 's/((a99999)/((b99999)/' b > c
 "$PROGRAM" groups a b c > out
 grep -qx '3 submissions in 2 groups' out
 [ "$(tail -n 2 out)" = "$(printf 'Group 2: 1 submission\n  c')" ]
+
+# 300 students take four approaches. Each has its own helpers' names and order, and trial calls.
+awk 'BEGIN {
+  for (student = 0; student < 300; student++) {
+    file = "t" student ".scm"
+    form[0] = "(define (f xs) (go" student " xs start" student "))"
+    form[1] = "(define (go" student " xs n) (+ n (car xs) " student % 4 "))"
+    form[2] = "(define start" student " 0)"
+    form[3] = "(display (f (list " student ")))"
+    form[4] = "(define (unused xs) (car xs))"
+    for (n = 0; n < 5; n++) print form[(n * (1 + student % 3) + student) % 5] > file
+    close(file)
+  }
+}'
+"$PROGRAM" groups --for f t*.scm > out
+grep -qx '300 submissions in 4 groups' out
+
+printf 't0.scm: Correct.\nt0.scm:2:25: Is it empty?\n' > remarks.txt
+"$PROGRAM" remarks --for f remarks.txt t*.scm > out
+[ "$(grep -c 'Correct' out)" = 75 ]
+[ "$(grep -c 'Is it empty' out)" = 300 ]
+
+# A ring of 200,000 helpers, written in opposite orders, and a definition that mentions half of them.
+for name in a b; do
+  awk -v name=$name 'BEGIN {
+    for (line = 0; line < 200000; line++) {
+      n = name == "a" ? line : 199999 - line
+      printf "(define (%s%d x) (%s%d x))\n", name, n, name, (n + 1) % 200000
+    }
+    printf "(define f (list"
+    for (n = 0; n < 100000; n++) printf " %s%d", name, n * 7 % 100000
+    print "))"
+  }' > $name
+done
+sed 's/(b150000 x))/(b150001 x))/' b > c
+"$PROGRAM" groups --for f a b c > out
+grep -qx '3 submissions in 2 groups' out
+[ "$(tail -n 2 out)" = "$(printf 'Group 2: 1 submission\n  c')" ]
+
+printf 'a:1:16: It only passes x on.\na: Long.\n' > remarks.txt
+"$PROGRAM" remarks --for f remarks.txt a b > out
+[ "$(grep -c '^b:.*passes' out)" = 200000 ]
+grep -m 1 '^b:' out | grep -q '^b:200001:1-.*: Long\.$'
