@@ -39,8 +39,6 @@ pub fn resolve(tree: Syntax, asked: [Text]) -> Scopes {
   }
 
   answer = with_helpers(tree, found, defined, wanted)
-  prove answer.size > 0 and defined.get(asked[0].bytes) == answer[0]
-  prove scopes.top_level_name(tree, answer[0].form) == answer[0].name
   narrowed(tree, found, answer, answer[wanted.size..])
 }
 

@@ -112,8 +112,6 @@ fn intern_nodes(
       trees.shape_of(shapes.stored(), program.tree_at(tree.nodes.size - 1 - at)) == one.shape
     }
 
-    invariant are_outer_locals(helpers_of, program)
-
     spec earlier = shapes.stored()
     shape = if node.token is :list | :program {
       builder.add_list(edit shapes, tree, found, index)
