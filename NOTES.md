@@ -47,7 +47,8 @@ None.
   asked for and missing, and a name in the answer that's defined twice. The keyword comes before the
   forms because a call of that definition usually looks malformed. Of several missing or repeated names,
   it's the first that's asked for or met.
-- The warning for a keyword's name points at that name, and so does the one for a second definition.
+- The warning for a definition that's named after a keyword points at that name, and the one for a name
+  that's defined twice points at the second definition's name.
 - Locals count as bound in the order that they come into scope. So the names of a body's definitions or
   a `letrec` come before all that's bound inside it, even if they're written further down.
 - With `--for`, helpers count as bound before all locals, in the order that they're first met. The

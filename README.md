@@ -45,6 +45,44 @@ Locals that are bound outside a fragment match any locals that were bound in the
 
 A submission that can't be read, or a remark that can't be placed, is reported on standard error and left out. The rest are still printed, and the exit code is 1. It's 2 for a wrong command line, or a remarks file that can't be read, and 3 if the output couldn't all be written.
 
+## Comparing just the answer
+Give either command `--for NAME`, once for each definition that the exercise asks for. A submission's *answer* is its top-level definitions of those names, and every other that they mention in code, directly or through others. Those others are its *helpers*. Helpers' names and the order of top-level definitions then don't matter, and nor does anything outside the answer.
+
+Here Ann's helper is `go`, above `sum`. Bo's is `loop`, below it, beside a trial call and an unused definition. Di's is inside `sum`.
+
+    $ cd ../helpers
+    $ ../../tmp/shapes groups --for sum *.scm
+    3 submissions in 2 groups
+
+    Group 1: 2 submissions
+      ann.scm
+      bo.scm
+
+    Group 2: 1 submission
+      di.scm
+    $ cat remarks.txt
+    ann.scm: Correct.
+    ann.scm:1: A good accumulator.
+    $ ../../tmp/shapes remarks --for sum remarks.txt *.scm
+    ann.scm:3:1-3:27: Correct.
+        (define (sum xs) (go xs 0))
+    ann.scm:1:1-2:53: A good accumulator.
+        (define (go xs acc) ...
+    bo.scm:2:1-2:27: Correct.
+        (define (sum l) (loop l 0))
+    bo.scm:4:1-5:56: A good accumulator.
+        (define (loop l total) ...
+    di.scm:2:3-3:53: A good accumulator.
+        (define (iter ns a) ...
+
+A remark on the whole submission comes first, at the definition of the first name that's asked for. One that's placed outside the answer is refused, and nothing is copied to code outside one.
+
+The whole file still has to be well formed. It's also left out if a name that's asked for isn't defined at its top level, if a name in its answer is defined there twice, or if any top-level definition is named `else` or after one of the keywords below.
+
+There are two limits:
+- Every top-level expression is ignored, even `set!`. So two programs that set a helper to different values there can share a group.
+- In a remark, a helper's name matches as a local that's bound outside the fragment does, whatever the helper's own code is. So one on `(go xs 0)` reaches every call of a helper on a local and 0, even if that helper does something else, and one on a helper's name alone is refused. Helpers count as bound before all locals, in the order that they're first met.
+
 ## The language
 It's a small part of Scheme, in UTF-8: names, numbers, `"strings"`, `#t`, `#f`, `; comments`, and lists in `( )` or `[ ]`. These forms are known:
 
@@ -56,26 +94,26 @@ It's a small part of Scheme, in UTF-8: names, numbers, `"strings"`, `#t`, `#f`, 
     (case KEY ((LABEL ...) VALUE ...) ... (else VALUE ...))
     (do ((NAME FIRST STEP) ...) (TEST VALUE ...) COMMAND ...), where any STEP may be missing
 
-A `define` at the top level is global, and its name counts. One in a body is local, and can't be named `define`. A form that starts with `λ` is the same as one that starts with `lambda`, and anywhere else `λ` is an ordinary name. `letrec*` binds as `letrec` does, but is a different word.
+A `define` at the top level is global, and its name counts, unless `--for` makes it a helper. One in a body is local, and can't be named `define`. A form that starts with `λ` is the same as one that starts with `lambda`, and anywhere else `λ` is an ordinary name. `letrec*` binds as `letrec` does, but is a different word.
 
 A form that starts with `let-values`, `let*-values`, `define-values`, `case-lambda`, `define-syntax`, `let-syntax`, `letrec-syntax` or `quasiquote` isn't part of the language, and its file is left out. A local hides any keyword that it's named after, and in quoted data they're all just data.
 
 Any other list is read as a call, which binds and quotes nothing, and there's no warning. So renaming a variable of `match` or `for/list` can change a submission's group.
 
 ## How it works
-src/syntax.stet reads a program into a flat list of nodes, and src/scopes.stet finds each local's binder. src/shapes.stet numbers the variables and interns each subtree in the hash table of src/shape_table.stet. From there on, a fragment is one 32-bit number.
+src/syntax.stet reads a program into a flat list of nodes, and src/scopes.stet finds each local's binder. With `--for`, src/answer.stet then makes the helpers locals too, and marks what's ignored. src/shapes.stet numbers the variables and interns each subtree in the hash table of src/shape_table.stet. From there on, a fragment is one 32-bit number.
 
-A thousand submissions of 2 KB each take about 60 ms, and a gigabyte takes a minute. A file can have up to 2 GiB, and needs about 14 times its size in memory, or 40 if it's all brackets. There's no other limit on size or nesting, but each level costs time for every variable that's used across it: 50,000 nested `let`s take 3 seconds. So a file that's made to be slow can hold up a run: 20,000 variables inside 200,000 brackets (0.7 MB) take 13 seconds, and 100,000 strings with one hash (1.8 MB) take 25.
+A thousand submissions of 2 KB each take about 60 ms, and a gigabyte takes a minute. A file can have up to 2 GiB, and needs about 14 times its size in memory, or 40 if it's all brackets. There's no other limit on size or nesting, but each level costs time for every variable or helper that's used across it: 50,000 nested `let`s take 3 seconds. So a file that's made to be slow can hold up a run: 20,000 variables inside 200,000 brackets (0.7 MB) take 13 seconds, and 100,000 strings with one hash (1.8 MB) take 25.
 
 ## What's proved
 These hold for every input, in a run that doesn't panic or run out of memory.
 
-- **Trees.** Whatever the hashes are, two fragments in a class have the same number exactly when they're the same tree, with the same numbering of variables. src/resolved.stet says what a fragment's tree is, given what src/scopes.stet found.
-- **Renaming.** If two programs differ only in layout and in the names of locals, and their locals resolve alike, they have the same trees. That a renamed program does resolve alike is only tested.
+- **Trees.** Whatever the hashes are, two fragments in a class have the same number exactly when they're the same tree, with the same numbering of variables. src/resolved.stet says what a fragment's tree is, given what src/scopes.stet and src/answer.stet found. An answer's tree has each of the definitions that were found, and which helpers each one uses.
+- **Renaming.** If two programs differ only in layout and in the names of locals or helpers, and those resolve alike, they have the same trees. That a renamed program does resolve alike is only tested.
 - **Groups.** Every submission that was read is printed exactly once, in a group that has just those with its number. Members are in the order that they were read, and no group follows a smaller one.
 - **Files.** Every file that's named becomes one submission, or is left out. Reading ends with exit code 1 just when some were left out, and gives that many warnings. A submission that's refused changes neither the table nor the others.
-- **Fragments.** An accepted submission's fragments are just those that a plain recursive reader (src/notation.stet) finds in its text, each with the same first and last byte.
-- **Remarks.** One that's accepted is attached to the first fragment that starts at its place, or to the whole program. It's printed for every fragment with that number, and for no other, with the line and column of the fragment's first and last character in that student's text. Lines may end with any mix of LF, CR LF and CR.
+- **Fragments.** An accepted submission's fragments are just those that a plain recursive reader (src/notation.stet) finds in its text, each with the same first and last byte. With `--for`, the answer takes the whole program's place, and has the bytes of a definition of the first name that's asked for.
+- **Remarks.** One that's accepted is attached to the first fragment that starts at its place, or to the whole program or answer. It's printed for every fragment with that number, and for no other, with the line and column of the fragment's first and last character in that student's text. One is refused if its fragment was found to be outside the answer. Lines may end with any mix of LF, CR LF and CR.
 - **A remark's words.** A line of remarks is passed over only if it's blank or starts with `#`. Any other is refused, or else all that follows its first `: ` is attached, apart from the blanks around it.
 - **Names in remarks.** A shortened name is accepted only if no other file fits it, even one that was left out.
 - **Exit codes.** If writing the output fails, the code is 3, though a closed pipe just ends the run with 141. Otherwise, it's 1 if a remark was refused.
@@ -84,11 +122,12 @@ A few claims call the program's own functions, such as the parser and the format
 
 ## What's only tested
 - All of src/scopes.stet: which names are locals or quoted, which `λ` is a `lambda`, where each local is bound and in what order, and what each list is for. So it rests on tests that renaming never changes a group, that different `case` labels always do, and which tree a program has.
+- Which definitions are in an answer, which names are uses of helpers, their order, and the marking of what's outside. So it rests on tests that reordering definitions or changing code outside the answer never changes a group, that nothing is copied to such code, and that everyone in a group gets the same remarks.
 - Which texts and remarks are accepted or refused, and whether a word is a name or a literal.
 - Reading the command line, splitting the remarks file into lines, reading a remark's file and place, and passing the remarks on to be printed. So that every copy has all of its words rests partly on tests.
 - That a file's name goes with its own text, the order of groups of one size, and the other exit codes of `remarks`.
 - What a heading, a member's line, a warning or a line of quoted code says, and the replacing of control characters.
 
-The tests compare generated programs with a separate model (src/model.tests), also with a hash under which everything collides. Those programs have every known form, top-level and inner definitions, quoted and empty lists, both kinds of bracket, spaces from outside ASCII, and locals, arguments and data that are named as keywords. Some are given a student's slips. slow/huge.sh, which is run by hand, tries a class of over 4 GiB.
+The tests compare generated programs with a separate model (src/model.tests), also with a hash under which everything collides. Those programs have every known form, top-level and inner definitions, quoted and empty lists, both kinds of bracket, spaces from outside ASCII, and locals, arguments and data that are named as keywords. Some are given a student's slips. For `--for`, classes are drawn with up to four helpers, which are shuffled, renamed and rewritten. slow/huge.sh, which is run by hand, tries a class of over 4 GiB.
 
 Adding to the table is proved not to panic until it holds 4 billion distinct fragments. Elsewhere, indexes and arithmetic are checked at run time. No input is known to fail such a check, but that or running out of memory would end the whole run.

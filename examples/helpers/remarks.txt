@@ -1,0 +1,2 @@
+ann.scm: Correct.
+ann.scm:1: A good accumulator.
