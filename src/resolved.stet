@@ -47,7 +47,7 @@ pub spec fn Program.tree_at(self, index: Int) -> Tree {
     :binder(_) => :atom(:binder, [])
     :variable(_) => :atom(:variable, [])
     :lambda_word => :atom(:word, "lambda".bytes)
-    :ignored => :atom(:ignored_atom, spelling)
+    :ignored => :atom(:ignored_atom, [])
     :quoted if node.token is not :literal => :atom(:quoted_name, spelling)
     else => :atom(:word, spelling)
   }
@@ -178,8 +178,8 @@ spec fn differ_only_in_local_names(first: Program, second: Program) -> Bool {
   first.scopes == second.scopes
     and first.nodes.size == second.nodes.size
     and every index, node in first.nodes {
-      is_spelled =
-        node.token is not :list | :program and first.role(index) is not :binder(_) | :variable(_)
+      is_spelled = node.token is not :list | :program
+        and first.role(index) is not :binder(_) | :variable(_) | :ignored
       node.token == second.nodes[index].token
         and node.after == second.nodes[index].after
         and (not is_spelled or first.spelling(index) == second.spelling(index))

@@ -225,7 +225,7 @@ inline fn Builder.add_atom(
   role = found.roles[atom]
   is_local = role is :binder(_) | :variable(_)
   spelling: [u8] = match role {
-    :binder(_) | :variable(_) => []
+    :binder(_) | :variable(_) | :ignored => []
     :lambda_word => "lambda".bytes
     else => tree.spelling(atom)
   }
