@@ -29,7 +29,7 @@ pub inline fn put_item(edit key: List<u8>, shape: Shape, used: [u32], numbered: 
 
 // Writes where in `numbered` each of `used` is, as runs of a length and a first number, and then a
 // 0. With a number for each variable, a deep nest of lets would take quadratic space.
-fn put_numbers(edit key: List<u8>, used: [u32], numbered: [u32]) {
+inline fn put_numbers(edit key: List<u8>, used: [u32], numbered: [u32]) {
   proved require is_rising(numbered) and every local in used { numbered.has(local) }
   spec numbers = numbers_of(used, numbered)
   claim key == old key + runs(numbers)
