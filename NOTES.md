@@ -17,6 +17,10 @@ None.
    the answer never moves an accepted submission to another group.
 9. Answers that differ in anything that still counts are never in one group.
 10. Everyone in a group gets the same remarks, each pointing to their own lines.
+11. In a call of `+`, `*` or `=` with two arguments, just one of which is a number, moving the number to the
+    other side never changes a submission's group, or which remarks it gets. A local or a helper that has
+    one of those names isn't that operator, or renaming it would break rule 1 or 8.
+12. Calls that differ in anything else that counts are never the same fragment.
 
 ## Other rules
 - The largest group is first. Ties, a group's members and the copied remarks follow the command line's
@@ -37,6 +41,10 @@ None.
   values and the commands. It has no body, and a quotation such as `'x` isn't a `(TEST VALUE ...)`.
 - Global names, numbers and strings are compared by their spelling, so `1.0` isn't `1`, and a CR LF
   inside a string isn't an LF. The order of definitions counts, except at the top level with `--for`.
+- The number can go on either side even if the program defines `+`, `*` or `=` at its top level, unless
+  `--for` makes that a helper.
+- A `cond` clause, a `case`'s labels and a `do`'s `(TEST VALUE ...)` aren't calls, so order counts in one
+  that's written `(= 0 n)`.
 - A local named `else` hides it, as one with a keyword's name does. Nothing hides a quote mark. A
   renaming that hides a keyword or a name in use isn't consistent.
 - The warning for a form that isn't part of the language points at its opening bracket.
