@@ -105,6 +105,12 @@ pub fn ShapeTable.new(hash_factor: u64 = golden_ratio) -> ShapeTable {
 
 pub fn ShapeTable.kind_of(self, shape: Shape) -> Kind { @entries[Int(shape)].kind }
 
+// Returns none for anything but a global name or a literal.
+pub fn ShapeTable.spelling_of(self, shape: Shape) -> [u8]? {
+  entry = @entries[Int(shape)]
+  if entry.kind is :word { @keys[entry.start..entry.end] } else { none }
+}
+
 spec fn ShapeTable.key_at(self, number: Int) -> [u8] {
   entry = @entries.get(number) else return []
   key_of(entry, @keys)

@@ -4,6 +4,8 @@
 // its items use, in the order that they're bound, and its key says which of them each item uses. In
 // (lambda (a b c) (- c a)), the subtraction numbers a as 0 and c as 1. Unlike a de Bruijn index,
 // that doesn't depend on what else is in scope, so a fragment has one shape wherever it is.
+//
+// A call such as (+ 1 n) gets the key of (+ n 1). Its nodes stay in the student's order.
 import ./answer
 import ./list_key { Part }
 import ./notation { Span }
@@ -272,6 +274,13 @@ fn Builder.add_list(
   prove are_items(@items[first_item..], earlier, program, list + 1, end)
   prove first_variable == program.locals_of_items(end, program.nodes.size).size
   prove @variables[first_variable..] == program.locals_of_items(list + 1, end)
+
+  // A number has no variables, so theirs stay in order.
+  kind = kind_of(tree.token(list), found.roles[list])
+  if kind is :list and has_number_first(shapes, @items[first_item..]) {
+    @items.swap(first_item, first_item + 1)
+  }
+
   @write_key(first_item, first_variable)
   proof parts_agree(
     @items[first_item..],
@@ -283,7 +292,7 @@ fn Builder.add_list(
     end,
   )
 
-  shape = shapes.intern(kind_of(tree.token(list), found.roles[list]), @key)
+  shape = shapes.intern(kind, @key)
   proof trees.keeps_parts(earlier, shapes.stored(), program.items(list + 1, end, @numbered))
   proof items_are_kept(@items[..first_item], earlier, shapes.stored(), program, end)
   prove trees.shape_of(shapes.stored(), program.tree_at(list)) == shape
@@ -296,6 +305,19 @@ fn Builder.add_list(
   @variables.truncate(first_variable)
   @variables.extend(@numbered)
   shape
+}
+
+// Says whether a call is like (+ 1 n). A local or a helper has no spelling, so it's never taken for
+// an operator, whatever it's named.
+fn has_number_first(shapes: ShapeTable, items: [Item]) -> Bool {
+  [right, left, head] = items else return false
+  shapes.spelling_of(head.shape) is some(['+' | '*' | '='])
+    and is_number(shapes, left)
+    and not is_number(shapes, right)
+}
+
+fn is_number(shapes: ShapeTable, item: Item) -> Bool {
+  shapes.spelling_of(item.shape) is some(word) and syntax.is_number(word)
 }
 
 // Numbers the variables of the items on top of the stacks, and writes the key of a list of them.

@@ -133,6 +133,38 @@ test "a do's bindings, one binding and its test each have a purpose of their own
   expect match_up("(do («(i 0 (+ i 1))») (i))", "(do ((n 1) «(j 0 (+ j 1))») (n))")
 }
 
+test "a number can go on either side of +, * or =" {
+  operator = each("+", "*", "=")
+  number = each("0", "-1", "+2", "0.5", ".5", "1/2")
+  for other in ["x", "top", "-", "1+", "(g x y)", "(λ (z) (z y))", "'1", `"1"`, "#t", "()"] {
+    expect match_up(
+      "(lambda (x y) (g y ({operator} {number} {other})))",
+      "(lambda (x y) (g y ({operator} {other} {number})))",
+    )
+  }
+}
+
+test "order counts in a list that only looks like such a call" {
+  around = each("'?", "'(g ?)", "(cond ?)", "(case x (? 1))", "(do () ?)")
+  expect not match_up(around.replace("?", "(= 0 n)"), around.replace("?", "(= n 0)"))
+  expect not match_up("= 0 n", "= n 0")
+}
+
+test "order counts when the operator is only named like one, or is an argument" {
+  for head in ["++", "==", "'+", `"+"`, "(+)", "g +"] {
+    expect not match_up("({head} 0 n)", "({head} n 0)")
+  }
+
+  expect not match_up("(+ 0 n)", each("(0 + n)", "(n 0 +)"))
+}
+
+test "a local that's named +, * or = is called as any other local is, within its scope" {
+  name = each("+", "*", "=")
+  expect match_up("(lambda ({name} x) ({name} 1 x))", "(lambda (g x) (g 1 x))")
+  expect not match_up("(lambda ({name} x) ({name} 1 x))", "(lambda ({name} x) ({name} x 1))")
+  expect match_up("(let (({name} ({name} 1 x))) 2)", "(let ((g ({name} x 1))) 2)")
+}
+
 test "parameters stay apart when their numbers take more than a byte" {
   parameters = List.filled_by(300, n => "p{n}").join(" ")
   expect not match_up("(lambda ({parameters}) p1)", "(lambda ({parameters}) p{each(129, 257)})")

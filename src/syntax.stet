@@ -299,11 +299,11 @@ fn classify(word: [u8]) -> Token? {
   match try word.first() {
     '#' => if word == "#t".bytes or word == "#f".bytes { :literal } else { none }
     '.' if word.size == 1 => none
-    '+' | '-' => if is_number(word[1..]) { :literal } else { :name }
     else => if is_number(word) { :literal } else { :name }
   }
 }
 
-fn is_number(word: [u8]) -> Bool {
-  word.all(byte => byte is '0'..='9' | '.' | '/') and word.any(byte => byte.is_digit())
+pub fn is_number(word: [u8]) -> Bool {
+  unsigned = if word.first() is some('+' | '-') { word[1..] } else { word }
+  unsigned.all(byte => byte is '0'..='9' | '.' | '/') and unsigned.any(byte => byte.is_digit())
 }
