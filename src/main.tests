@@ -950,6 +950,7 @@ test "with --for, everyone is in the group that the model gives, or is reported"
     for name, program in class.accepted {
       groups.get_or_insert(program.parts[0].meaning, []).push(name)
       if rng.chance(0.5) { write_file(name, program.renamed) }
+      if rng.chance(0.3) { write_file(name, program.moved) }
     }
 
     result = run_command("groups {class.options} {drawn_students}")

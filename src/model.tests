@@ -6,8 +6,9 @@ import random { Rng }
 // Two fragments are equal exactly when their `meaning` is. `span` is LINE:COLUMN-LINE:COLUMN.
 pub data Part { meaning: Text, span: Text }
 
-// `renamed` has a different name for every local. The first of `parts` is the whole program.
-pub data Program { text: Text, renamed: Text, parts: List<Part> }
+// `renamed` has a different name for every local. In `moved`, about half of the numbers that can go
+// on either side have changed sides. The first of `parts` is the whole program.
+pub data Program { text: Text, renamed: Text, moved: Text, parts: List<Part> }
 
 // With so few names, they often hide each other, and are often global too.
 const names: List<Text> = ["a", "b", "μ"]
@@ -23,6 +24,12 @@ pub const keywords: List<Text> = [
 ] + foreign_keywords
 
 const literals: List<Text> = ["1", "\"(;\n\""]
+
+// A number can go on either side of these.
+const operators: List<Text> = ["+", "*", "="]
+
+const numbers: List<Text> = ["1", "1.0", "-1/2"]
+const not_numbers: List<Text> = ["\"1\"", "#t"]
 
 const gaps: List<Text> = [
   " ",
@@ -88,14 +95,47 @@ fn Writer.finish(edit self, whole: Str, counted: [Extent]) -> Program {
   }
 
   renamed = @words.map(word => if word.variable is some(id) { "v{id}" } else { "{word.text}" })
-  Program { text, renamed: renamed.join(" "), parts }
+  Program { text, renamed: renamed.join(" "), moved: @with_numbers_moved(), parts }
+}
+
+fn Writer.with_numbers_moved(edit self) -> Text {
+  var written = @words.map(word => "{word.text}")
+  for first in 0..@words.size {
+    number = @movable_number(first) else continue
+    if @rng.chance(0.5) { continue }
+    written[number] = ""
+    if number == first + 2 {
+      written[@last_word_of(first)] = "{@words[number].text} )"
+    } else {
+      written[first + 1].add(" {@words[number].text}")
+    }
+  }
+
+  written.join(" ")
+}
+
+// If a call of +, * or = starts here, with two arguments of which just one is a number, returns
+// that one.
+fn Writer.movable_number(self, first: Int) -> Int? {
+  if @words[first].tag != "code:" { return none }
+  head = @words[first + 1]
+  if not head.is_global() or not operators.has(head.text) { return none }
+
+  var arguments = List<Int>(), at = first + 2
+  while @words[at].text != ")" {
+    arguments.push(at)
+    at = @last_word_of(at) + 1
+  }
+
+  found = arguments.filter(argument => numbers.has(@words[argument].text))
+  if arguments.size == 2 and found.size == 1 { found[0] } else { none }
 }
 
 // A top-level form, whose code depends only on its seed. If it has no name, it's an expression.
 pub data Form { name: Text?, seed: Int }
 
-// Locals hide the first three of these, and never the rest.
-pub const globals: List<Text> = names + ["c", "length"]
+// Locals hide the first three of these, and never the next two.
+pub const globals: List<Text> = names + ["c", "length", "+"]
 
 // Defines most of the globals, and one of them twice now and then, among some expressions.
 pub fn draw_forms(edit rng: Rng) -> List<Form> {
@@ -242,7 +282,7 @@ fn Writer.definition(edit self, name: Word, scope: List<Int>, depth: Int) {
 
 fn Writer.expression(edit self, scope: List<Int>, depth: Int) {
   form = @words.size
-  match @rng.below(if depth == 0 { 2 } else { 14 }) {
+  match @rng.below(if depth == 0 { 2 } else { 17 }) {
     0 if @rng.chance(0.3) => return @put(literals[@rng.below(literals.size)])
     0 | 1 => {
       name = @mentioned[@rng.below(@mentioned.size)]
@@ -256,7 +296,12 @@ fn Writer.expression(edit self, scope: List<Int>, depth: Int) {
     3 => {
       @open("cond", scope)
       @open_list("clause")
-      for _ in 0..@rng.below(3) { @expression(scope, depth - 1) }
+      if @rng.chance(0.3) {
+        @operation(scope, depth - 1)
+      } else {
+        for _ in 0..@rng.below(3) { @expression(scope, depth - 1) }
+      }
+
       @put(")")
     }
     4 | 5 => {
@@ -278,6 +323,10 @@ fn Writer.expression(edit self, scope: List<Int>, depth: Int) {
     8 => @let_form(if @rng.chance(0.5) { "letrec*" } else { "letrec" }, scope, depth - 1)
     9 => @case_form(scope, depth - 1)
     10 => @do_form(scope, depth - 1)
+    11..=13 => {
+      @open_list("code")
+      @operation(scope, depth - 1)
+    }
     else => {
       @open_list("code")
       for at in 0..@rng.below(4) {
@@ -294,6 +343,27 @@ fn Writer.expression(edit self, scope: List<Int>, depth: Int) {
   @put(")")
 }
 
+// Writes the items of a list that's like (+ 1 a), or nearly so.
+fn Writer.operation(edit self, scope: List<Int>, depth: Int) {
+  if @rng.chance(0.25) {
+    @expression(scope, 0)
+  } else {
+    name: Text = if @rng.chance(0.15) { "-" } else { operators[@rng.below(operators.size)] }
+    @words.push(Word { text: name, scope })
+  }
+
+  side = @rng.below(2)
+  for at in 0..if @rng.chance(0.8) { 2 } else { @rng.below(4) } {
+    if @rng.chance(if at == side { 0.8 } else { 0.15 }) {
+      @put(numbers[@rng.below(numbers.size)])
+    } else if @rng.chance(0.2) {
+      @put(not_numbers[@rng.below(not_numbers.size)])
+    } else {
+      @expression(scope, if @rng.chance(0.5) { 0 } else { depth })
+    }
+  }
+}
+
 fn Writer.datum(edit self, depth: Int) {
   match @rng.below(if depth == 0 { 2 } else { 4 }) {
     0 if @rng.chance(0.3) => @put(keywords[@rng.below(keywords.size)], "quoted:")
@@ -305,7 +375,7 @@ fn Writer.datum(edit self, depth: Int) {
 
 fn Writer.data_list(edit self, purpose: Str, depth: Int) {
   @open_list(purpose)
-  if @rng.chance(0.2) { @put("quote", "quoted:") }
+  if @rng.chance(0.2) { @put("quote", "quoted:") } else if @rng.chance(0.3) { @put("+", "quoted:") }
   for _ in 0..@rng.below(3) { @datum(depth) }
   @put(")")
 }
@@ -360,7 +430,12 @@ fn Writer.do_form(edit self, scope: List<Int>, depth: Int) {
 
   @put(")")
   @open_list("do test")
-  for _ in 0..1 + @rng.below(3) { @expression(scope + bound, depth) }
+  if @rng.chance(0.3) {
+    @operation(scope + bound, depth)
+  } else {
+    for _ in 0..1 + @rng.below(3) { @expression(scope + bound, depth) }
+  }
+
   @put(")")
   for _ in 0..@rng.below(3) { @expression(scope + bound, depth) }
 }
@@ -375,11 +450,20 @@ fn Writer.body(edit self, form: Int, scope: List<Int>, depth: Int) {
   @expression(scope + defined, depth)
 }
 
-// Renames about half of the locals, wherever that leaves every word meaning what it did.
+// Names about half of the locals as keywords, and some others as operators, wherever that leaves
+// every word meaning what it did.
 fn Writer.name_locals_as_keywords(edit self) {
   for id in 0..@variables.size {
-    name = keywords[@rng.below(keywords.size)]
-    if @rng.chance(0.5) or not @can_rename(id, name) { continue }
+    choices = if @rng.chance(0.5) {
+      keywords
+    } else if @rng.chance(0.4) {
+      operators
+    } else {
+      continue
+    }
+
+    name = choices[@rng.below(choices.size)]
+    if not @can_rename(id, name) { continue }
     @variables[id].name = name
     for edit word in @words {
       if word.variable == id { word.text = name }
@@ -457,7 +541,7 @@ fn Writer.last_word_of(self, first: Int) -> Int {
 
 // Spells out a fragment. Its own variables and those from outside it are counted separately, each
 // in the order of their binders in the text, except that an outer form's are bound before an
-// inner's.
+// inner's. A number that can go on either side is spelled with its call's opening bracket.
 fn Writer.meaning(self, first: Int, last: Int) -> Text {
   words = @words[first..last + 1]
   var own = List<Int>(), outer = List<Int>()
@@ -469,14 +553,20 @@ fn Writer.meaning(self, first: Int, last: Int) -> Text {
 
   outer.sort_by(id => @variables[id].form)
 
-  var meaning = ""
-  for word in words {
+  var meaning = "", spelled_early = List<Int>()
+  for at in first..=last {
+    if spelled_early.has(at) { continue }
+    word = @words[at]
     meaning.add(word.tag)
     match word.variable {
       some(id) if own.find(id) is some(rank) => meaning.add("own{rank} ")
       some(id) if outer.find(id) is some(rank) => meaning.add("outer{rank} ")
       else => meaning.add("{word.same_as else word.text} ")
     }
+
+    number = @movable_number(at) else continue
+    meaning.add("beside:{@words[number].text} ")
+    spelled_early.push(number)
   }
 
   meaning
@@ -488,7 +578,14 @@ test "many programs begin with a top-level definition, and many have several for
   expect programs.count(one => one.parts[0].span != one.parts[1].span) > 40
 }
 
-test "each keyword is sometimes the name of a local that's called" {
+test "many programs have a number that has changed sides" {
+  programs = List.filled_by(100, seed => program(seed, 3))
+  expect programs.count(one => number_places(one.moved) != number_places(one.renamed)) > 20
+}
+
+fn number_places(text: Str) -> List<Bool> { text.words().map(word => numbers.has(word)) }
+
+test "each keyword and operator is sometimes the name of a local that's called" {
   var called = Set<Text>()
   for seed in 0..900 {
     var writer = Writer { rng: random.new(seed) }
@@ -500,10 +597,10 @@ test "each keyword is sometimes the name of a local that's called" {
     }
   }
 
-  expect keywords.filter(keyword => not called.has(keyword)) == []
+  expect (keywords + operators).filter(name => not called.has(name)) == []
 }
 
-test "solutions have anything from no helpers to four, and some are refused for each reason" {
+test "solutions have anything from no helpers to five, and some are refused for each reason" {
   var outcomes = Set<Text>(), rng = random.new(0)
   for _ in 0..300 {
     outcomes.add(match solution(draw_forms(edit rng), ["c"]) {
@@ -512,5 +609,5 @@ test "solutions have anything from no helpers to four, and some are refused for 
     })
   }
 
-  expect outcomes == Set.of(["0", "1", "2", "3", "4", "defined twice", "definition of c"])
+  expect outcomes == Set.of(["0", "1", "2", "3", "4", "5", "defined twice", "definition of c"])
 }

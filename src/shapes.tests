@@ -346,6 +346,17 @@ test "renaming helpers, reordering and adding unused code change no shape in an 
   expect answer_shapes(edit shapes, changed.renamed, asked) == expected
 }
 
+test "moving numbers changes no shape in a program, or in an answer" (seed: u32) {
+  var rng = random.new(seed), shapes = ShapeTable.new()
+  whole = model.program(seed, 4)
+  expect answer_shapes(edit shapes, whole.moved, []) == answer_shapes(edit shapes, whole.text, [])
+
+  asked = rng.sample(model.globals, 1 + rng.below(2))
+  :accepted(solution, _) = model.solution(model.draw_forms(edit rng), asked) else return
+  expected = answer_shapes(edit shapes, solution.text, asked)
+  expect answer_shapes(edit shapes, solution.moved, asked) == expected
+}
+
 // Many of these have definitions of the same shapes, so only the answer's own key tells them apart.
 test "answers that differ only in which helper is used where are never merged" {
   var shapes = if each(false, true) { ShapeTable.new(hash_factor: 0) } else { ShapeTable.new() }
