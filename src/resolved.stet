@@ -39,7 +39,8 @@ pub spec fn Program.tree_at(self, index: Int) -> Tree {
   if node.token is :list | :program {
     items = @items(index + 1, @after(index), in_order(@locals_of_items(index + 1, @after(index))))
     if node.token is :program { return :list(:program, items) }
-    return :list(list_kind(role), items)
+    kind = list_kind(role)
+    return :list(kind, if kind is :list { with_number_last(items) } else { items })
   }
 
   spelling = @spelling(index)
@@ -50,6 +51,29 @@ pub spec fn Program.tree_at(self, index: Int) -> Tree {
     :ignored => :atom(:ignored_atom, [])
     :quoted if node.token is not :literal => :atom(:quoted_name, spelling)
     else => :atom(:word, spelling)
+  }
+}
+
+// A call like (+ 1 n) has the tree of (+ n 1).
+pub spec fn with_number_last(items: Items) -> Items {
+  :item(head, in_head, :item(left, in_left, :item(right, in_right, :no_more))) =
+    items else return items
+  if not is_operator(head) or not is_number(left) or is_number(right) { return items }
+  :item(head, in_head, :item(right, in_right, :item(left, in_left, :no_more)))
+}
+
+spec fn is_operator(tree: Tree) -> Bool { tree is :atom(:word, word) and spells_operator(word) }
+
+spec fn is_number(tree: Tree) -> Bool { tree is :atom(:word, word) and spells_number(word) }
+
+pub spec fn spells_operator(word: [u8]) -> Bool {
+  word == "+".bytes or word == "*".bytes or word == "=".bytes
+}
+
+// A number has a digit, and nothing but digits, points and slashes after any sign.
+pub spec fn spells_number(word: [u8]) -> Bool {
+  (any byte in word { byte is '0'..='9' }) and every at, byte in word {
+    byte is '0'..='9' | '.' | '/' or (at == 0 and byte is '+' | '-')
   }
 }
 

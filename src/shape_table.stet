@@ -107,6 +107,8 @@ pub fn ShapeTable.kind_of(self, shape: Shape) -> Kind { @entries[Int(shape)].kin
 
 // Returns none for anything but a global name or a literal.
 pub fn ShapeTable.spelling_of(self, shape: Shape) -> [u8]? {
+  claim result == word_in(@stored(), shape)
+
   entry = @entries[Int(shape)]
   if entry.kind is :word { @keys[entry.start..entry.end] } else { none }
 }
@@ -125,6 +127,11 @@ pub spec fn ShapeTable.stored(self) -> [Stored] {
 
 pub spec fn number_in(stored: [Stored], kind: Kind, key: [u8]) -> Shape? {
   Shape(try u32.of(try stored.find_where(one => one.kind == kind and one.key == key)))
+}
+
+pub spec fn word_in(stored: [Stored], shape: Shape) -> [u8]? {
+  one = try stored.get(Int(shape))
+  if one.kind is :word { one.key } else { none }
 }
 
 // Returns the tree's number, and stores the tree if it's new.

@@ -11,7 +11,7 @@ import ./list_key { Part }
 import ./notation { Span }
 import ./resolved { Program, in_order }
 import ./scopes { Role, Scopes }
-import ./shape_table { Kind, Shape, ShapeTable, Stored }
+import ./shape_table { Kind, Shape, ShapeTable, Stored, word_in }
 import ./syntax { Syntax, Token }
 import ./trees
 
@@ -275,25 +275,23 @@ fn Builder.add_list(
   prove first_variable == program.locals_of_items(end, program.nodes.size).size
   prove @variables[first_variable..] == program.locals_of_items(list + 1, end)
 
-  // A number has no variables, so theirs stay in order.
+  // A number has no variables, so the stack of those stays as it is.
+  spec written = @items[first_item..]
   kind = kind_of(tree.token(list), found.roles[list])
   if kind is :list and has_number_first(shapes, @items[first_item..]) {
     @items.swap(first_item, first_item + 1)
   }
 
   @write_key(first_item, first_variable)
-  proof parts_agree(
-    @items[first_item..],
-    @variables[first_variable..],
-    @numbered,
-    earlier,
-    program,
-    list + 1,
-    end,
-  )
+  spec variables = @variables[first_variable..]
+  proof parts_agree(written, variables, @numbered, earlier, program, list + 1, end)
+  proof call_parts_agree(written, variables, @numbered, earlier, program, list + 1, end)
+  spec as_written = program.items(list + 1, end, @numbered)
+  spec items = if kind is :list { resolved.with_number_last(as_written) } else { as_written }
+  prove trees.parts_of(earlier, items) == parts_of(@items[first_item..], variables, @numbered)
 
   shape = shapes.intern(kind, @key)
-  proof trees.keeps_parts(earlier, shapes.stored(), program.items(list + 1, end, @numbered))
+  proof trees.keeps_parts(earlier, shapes.stored(), items)
   proof items_are_kept(@items[..first_item], earlier, shapes.stored(), program, end)
   prove trees.shape_of(shapes.stored(), program.tree_at(list)) == shape
 
@@ -310,6 +308,8 @@ fn Builder.add_list(
 // Says whether a call is like (+ 1 n). A local or a helper has no spelling, so it's never taken for
 // an operator, whatever it's named.
 fn has_number_first(shapes: ShapeTable, items: [Item]) -> Bool {
+  claim result == is_number_first(items, shapes.stored())
+
   [right, left, head] = items else return false
   shapes.spelling_of(head.shape) is some(['+' | '*' | '='])
     and is_number(shapes, left)
@@ -317,6 +317,8 @@ fn has_number_first(shapes: ShapeTable, items: [Item]) -> Bool {
 }
 
 fn is_number(shapes: ShapeTable, item: Item) -> Bool {
+  claim result == is_number_in(shapes.stored(), item)
+
   shapes.spelling_of(item.shape) is some(word) and syntax.is_number(word)
 }
 

@@ -1,6 +1,6 @@
 // The whole trees that shapes stand for. Only claims use these, since the program never builds one.
 import ./list_key { Part }
-import ./shape_table { Kind, Shape, Stored, number_in }
+import ./shape_table { Kind, Shape, Stored, number_in, word_in }
 
 // A local's atom has no spelling. Instead, a list has the numbers that it gives each item's locals.
 pub spec type Tree = atom(kind: Kind, spelling: List<u8>) | list(kind: Kind, items: Items)
@@ -46,6 +46,16 @@ proof fn items_never_merged(stored: [Stored], first: Items, second: Items) {
   if first is :item(our_tree, _, our_rest) and second is :item(their_tree, _, their_rest) {
     never_merged(stored, our_tree, their_tree)
     items_never_merged(stored, our_rest, their_rest)
+  }
+}
+
+// The table has a word for a tree's shape just when the tree is that word.
+pub proof fn word_is_kept(stored: [Stored], tree: Tree, shape: Shape) {
+  require shape_of(stored, tree) == shape
+  claim if tree is :atom(:word, word) {
+    word_in(stored, shape) == word
+  } else {
+    word_in(stored, shape) is none
   }
 }
 

@@ -98,6 +98,48 @@ proof fn parts_agree(
   }
 }
 
+// With the first on top, these are an operator, a number, and something else.
+spec fn is_number_first(items: [Item], stored: [Stored]) -> Bool {
+  items.size == 3
+    and word_in(stored, items[2].shape) is some(head)
+    and resolved.spells_operator(head)
+    and is_number_in(stored, items[1])
+    and not is_number_in(stored, items[0])
+}
+
+spec fn is_number_in(stored: [Stored], item: Item) -> Bool {
+  word_in(stored, item.shape) is some(word) and resolved.spells_number(word)
+}
+
+// Putting a call's number last on the stack does the same to its tree.
+proof fn call_parts_agree(
+  items: [Item],
+  variables: [u32],
+  numbered: [u32],
+  stored: [Stored],
+  program: Program,
+  from: Int,
+  to: Int,
+) {
+  require are_items(items, stored, program, from, to),
+    program.locals_of_items(from, to).is_prefix_of(variables)
+
+  spec moved = if is_number_first(items, stored) { [items[1], items[0], items[2]] } else { items }
+  claim trees.parts_of(stored, resolved.with_number_last(program.items(from, to, numbered)))
+    == parts_of(moved, variables, numbered)
+
+  parts_agree(items, variables, numbered, stored, program, from, to)
+  if items.size == 3 {
+    left = program.after(from)
+    right = program.after(left)
+    prove are_items(items[..2], stored, program, left, to)
+    prove are_items(items[..1], stored, program, right, to)
+    trees.word_is_kept(stored, program.tree_at(from), items[2].shape)
+    trees.word_is_kept(stored, program.tree_at(left), items[1].shape)
+    trees.word_is_kept(stored, program.tree_at(right), items[0].shape)
+  }
+}
+
 spec fn variable_total(items: [Item]) -> Int { items.sum(item => item.variable_count) }
 
 // Each item takes the next of `variables`.
