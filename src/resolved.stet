@@ -151,6 +151,30 @@ pub spec fn in_order(locals: [u32]) -> [u32] {
   others.filter(local => local < last) + [last] + others.filter(local => local > last)
 }
 
+// Two lists are one tree exactly when they have one purpose and the same items, in the same order
+// but for the side that a call's number is on.
+pub proof fn only_the_side_is_ignored(first: Program, one: Int, second: Program, other: Int) {
+  require first.nodes.get(one)?.token == :list, second.nodes.get(other)?.token == :list
+
+  spec kind = list_kind(first.role(one))
+  spec ours = first.written_items(one)
+  spec theirs = second.written_items(other)
+  claim (first.tree_at(one) == second.tree_at(other))
+    == (kind == list_kind(second.role(other))
+      and (ours == theirs or (kind is :list and differ_in_side(ours, theirs))))
+}
+
+spec fn Program.written_items(self, list: Int) -> Items {
+  @items(list + 1, @after(list), in_order(@locals_of_items(list + 1, @after(list))))
+}
+
+spec fn differ_in_side(ours: Items, theirs: Items) -> Bool {
+  ours is :item(head, in_head, :item(left, in_left, :item(right, in_right, :no_more)))
+    and theirs == :item(head, in_head, :item(right, in_right, :item(left, in_left, :no_more)))
+    and is_operator(head)
+    and is_number(left) != is_number(right)
+}
+
 // If two programs' locals resolve alike, their names and the layout change no fragment's tree.
 pub proof fn names_are_ignored(first: Program, second: Program, index: Int) {
   require differ_only_in_local_names(first, second)
