@@ -61,13 +61,16 @@ type Variable { name: Text, form: Int, batch: Int }
 // `mentioned`.
 type Writer {
   rng: Rng,
+  is_mirrored: Bool = false,
   mentioned: List<Text> = names,
   words: List<Word> = [],
   variables: List<Variable> = [],
 }
 
-pub fn program(seed: Int, depth: Int) -> Program {
-  var writer = Writer { rng: random.new(seed) }
+// Mirroring moves a literal to the other side in each list that's like (+ 1 a), whether or not
+// order counts there.
+pub fn program(seed: Int, depth: Int, is_mirrored: Bool = false) -> Program {
+  var writer = Writer { rng: random.new(seed), is_mirrored }
   for _ in 0..1 + writer.rng.below(3) { writer.top_level_form(depth) }
   writer.name_locals_as_keywords()
   all = Extent { first: 0, last: writer.words.size - 1 }
@@ -352,16 +355,23 @@ fn Writer.operation(edit self, scope: List<Int>, depth: Int) {
     @words.push(Word { text: name, scope })
   }
 
-  side = @rng.below(2)
-  for at in 0..if @rng.chance(0.8) { 2 } else { @rng.below(4) } {
-    if @rng.chance(if at == side { 0.8 } else { 0.15 }) {
-      @put(numbers[@rng.below(numbers.size)])
-    } else if @rng.chance(0.2) {
-      @put(not_numbers[@rng.below(not_numbers.size)])
+  literal = @draw_operand()
+  is_first = @rng.chance(0.5) != @is_mirrored
+  if is_first { @put(literal) }
+  for _ in 0..if @rng.chance(0.8) { 1 } else { @rng.below(3) } {
+    if @rng.chance(0.25) {
+      @put(@draw_operand())
     } else {
       @expression(scope, if @rng.chance(0.5) { 0 } else { depth })
     }
   }
+
+  if not is_first { @put(literal) }
+}
+
+fn Writer.draw_operand(edit self) -> Text {
+  choices = if @rng.chance(0.8) { numbers } else { not_numbers }
+  choices[@rng.below(choices.size)]
 }
 
 fn Writer.datum(edit self, depth: Int) {

@@ -182,8 +182,8 @@ test "fragments share a shape just when the model says so, even if every hash co
 ) {
   var shapes = if each(false, true) { ShapeTable.new(hash_factor: 0) } else { ShapeTable.new() }
   var shape_by_meaning = Map<Text, Shape>(), meaning_by_shape = Map<Shape, Text>()
-  for student in 0..6 {
-    program = model.program(Int(seed) * 6 + student, 3)
+  for student in 0..12 {
+    program = model.program(Int(seed) * 6 + student / 2, 3, is_mirrored: student % 2 == 1)
     fragments = intern_program(edit shapes, program.text)
     expect fragments.size == program.parts.size
     for index, part in program.parts {
