@@ -99,3 +99,32 @@ printf 'a:1:16: It only passes x on.\na: Long.\n' > remarks.txt
 "$PROGRAM" remarks --for f remarks.txt a b > out
 [ "$(grep -c '^b:.*passes' out)" = 200000 ]
 grep -m 1 '^b:' out | grep -q '^b:200001:1-.*: Long\.$'
+
+# Half a million calls inside each other, with their numbers on opposite sides. In c, one is a -.
+awk 'BEGIN {
+  print "(define (f x)" > "a"
+  print "(define (f y)" > "b"
+  for (n = 0; n < 500000; n++) {
+    print "(+ " n > "a"
+    print "(+" > "b"
+  }
+  print "(* x 2)" > "a"
+  print "(* 2 y)" > "b"
+  for (n = 499999; n >= 0; n--) {
+    print ")" > "a"
+    print n ")" > "b"
+  }
+  print ")" > "a"
+  print ")" > "b"
+}'
+sed '250000s/+/-/' b > c
+for options in '' '--for f'; do
+  "$PROGRAM" groups $options a b c > out
+  grep -qx '3 submissions in 2 groups' out
+  [ "$(tail -n 2 out)" = "$(printf 'Group 2: 1 submission\n  c')" ]
+done
+
+echo 'a:500001: Double it first.' > remarks.txt
+"$PROGRAM" remarks remarks.txt a b > out
+grep -qxF 'a:500001:1-500003:1: Double it first.' out
+grep -qxF 'b:500001:1-500003:7: Double it first.' out
