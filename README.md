@@ -1,6 +1,6 @@
 # Homework Shape Grouper
 
-`shapes` sorts students' solutions into groups that differ only in local names, layout and comments. It also copies a remark on one fragment to everywhere that fragment occurs. Build it with `stet build -o tmp/shapes`.
+`shapes` sorts students' solutions into groups that differ only in local names, layout, comments and the side of `+`, `*` or `=` that a number is on. It also copies a remark on one fragment to everywhere that fragment occurs. Build it with `stet build -o tmp/shapes`.
 
     $ cd examples/sum
     $ ../../tmp/shapes groups *.scm
@@ -44,6 +44,13 @@ Each copy gives the fragment's first and last line and column, and quotes the st
 Locals that are bound outside a fragment match any locals that were bound in the same order. So `(car xs)` matches the `car` of any local, but in `(lambda (a b) …)`, `(- a b)` matches neither `(- b a)` nor `(- a a)`.
 
 A submission that can't be read, or a remark that can't be placed, is reported on standard error and left out. The rest are still printed, and the exit code is 1. It's 2 for a wrong command line, or a remarks file that can't be read, and 3 if the output couldn't all be written.
+
+## A number on either side
+A call of `+`, `*` or `=` that has exactly two arguments, just one of which is a number, is the same fragment whichever side the number is on. So `(= n 0)` is `(= 0 n)`, and `(+ 1 (len rest))` is `(+ (len rest) 1)`, at any depth and with or without `--for`. A remark on such a call, or on code around it, reaches both. Its place, and each copy's place and code, are still those of the student's own text.
+
+- A number is a word such as `0`, `-1`, `0.5` or `1/2`: digits, with any points or slashes, after an optional sign. A string, `#t`, `'1` or `1e3` isn't one. Numbers are compared by their spelling, so `(+ x 1)` isn't `(+ 1.0 x)`.
+- Order counts in every other call, such as `(- x 1)`, `(< x 1)`, `(+ x y)`, `(* 2 3)` and `(+ 1 x y)`, and in quoted data.
+- It also counts in a call of a local or a helper that's named `+`, `*` or `=`, since its name mustn't matter. Any other top-level definition of one of those makes no difference: the number can go on either side, whatever that definition does.
 
 ## Comparing just the answer
 Give either command `--for NAME`, once for each definition that the exercise asks for. A submission's *answer* is its top-level definitions of those names, and every other that they mention in code, directly or through others. Those others are its *helpers*. Helpers' names and the order of top-level definitions then don't matter, and nor does anything outside the answer.
@@ -109,6 +116,7 @@ A thousand submissions of 2 KB each take about 60 ms, and a gigabyte takes a min
 These hold for every input, in a run that doesn't panic or run out of memory.
 
 - **Trees.** Whatever the hashes are, two fragments in a class have the same number exactly when they're the same tree, with the same numbering of variables. src/resolved.stet says what a fragment's tree is, given what src/scopes.stet and src/answer.stet found. An answer's tree has each of the definitions that were found, and which helpers each one uses.
+- **Numbers.** Two lists are the same tree exactly when they have the same purpose and the same items in the same order, except that the number in a call of `+`, `*` or `=` may be on either side, as above. That's proved of each list, given its items. That the code around a moved number then resolves alike, and so keeps its group and remarks, is only tested.
 - **Renaming.** If two programs differ only in layout and in the names of locals or helpers, and those resolve alike, they have the same trees. That a renamed program does resolve alike is only tested.
 - **Groups.** Every submission that was read is printed exactly once, in a group that has just those with its number. Members are in the order that they were read, and no group follows a smaller one.
 - **Files.** Every file that's named becomes one submission, or is left out. Reading ends with exit code 1 just when some were left out, and gives that many warnings. A submission that's refused changes neither the table nor the others.
@@ -128,6 +136,6 @@ A few claims call the program's own functions, such as the parser and the format
 - That a file's name goes with its own text, the order of groups of one size, and the other exit codes of `remarks`.
 - What a heading, a member's line, a warning or a line of quoted code says, and the replacing of control characters.
 
-The tests compare generated programs with a separate model (src/model.tests), also with a hash under which everything collides. Those programs have every known form, top-level and inner definitions, quoted and empty lists, both kinds of bracket, spaces from outside ASCII, and locals, arguments and data that are named as keywords. Some are given a student's slips. For `--for`, classes are drawn with up to four helpers, which are shuffled, renamed and rewritten. slow/huge.sh, which is run by hand, tries a class of over 4 GiB.
+The tests compare generated programs with a separate model (src/model.tests), also with a hash under which everything collides. Those programs have every known form, top-level and inner definitions, quoted and empty lists, both kinds of bracket, spaces from outside ASCII, and locals, arguments and data that are named as keywords or operators. Some are given a student's slips, and some have their numbers moved, both where order counts and where it doesn't. For `--for`, classes are drawn with up to five helpers, which are shuffled, renamed and rewritten. slow/huge.sh, which is run by hand, tries a class of over 4 GiB.
 
 Adding to the table is proved not to panic until it holds 4 billion distinct fragments. Elsewhere, indexes and arithmetic are checked at run time. No input is known to fail such a check, but that or running out of memory would end the whole run.
