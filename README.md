@@ -113,29 +113,34 @@ src/syntax.stet reads a program into a flat list of nodes, and src/scopes.stet f
 A thousand submissions of 2 KB each take about 60 ms, and a gigabyte takes a minute. A file can have up to 2 GiB, and needs about 14 times its size in memory, or 40 if it's all brackets. There's no other limit on size or nesting, but each level costs time for every variable or helper that's used across it: 50,000 nested `let`s take 3 seconds. So a file that's made to be slow can hold up a run: 20,000 variables inside 200,000 brackets (0.7 MB) take 13 seconds, and 100,000 strings with one hash (1.8 MB) take 25.
 
 ## What's proved
-These hold for every input, in a run that doesn't panic or run out of memory.
+These hold for every input, in a run that doesn't panic or run out of memory. Two fragments *match* if the table gives them the same entry, and two submissions match if their whole programs or answers do.
 
-- **Trees.** Whatever the hashes are, two fragments in a class have the same number exactly when they're the same tree, with the same numbering of variables. src/resolved.stet says what a fragment's tree is, given what src/scopes.stet and src/answer.stet found. An answer's tree has each of the definitions that were found, and which helpers each one uses.
-- **Numbers.** Two lists are the same tree exactly when they have the same purpose and the same items in the same order, except that the number in a call of `+`, `*` or `=` may be on either side, as above. That's proved of each list, given its items. That the code around a moved number then resolves alike, and so keeps its group and remarks, is only tested.
-- **Renaming.** If two programs differ only in layout and in the names of locals or helpers, and those resolve alike, they have the same trees. That a renamed program does resolve alike is only tested.
-- **Groups.** Every submission that was read is printed exactly once, in a group that has just those with its number. Members are in the order that they were read, and no group follows a smaller one.
-- **Files.** Every file that's named becomes one submission, or is left out. Reading ends with exit code 1 just when some were left out, and gives that many warnings. A submission that's refused changes neither the table nor the others.
-- **Fragments.** An accepted submission's fragments are just those that a plain recursive reader (src/notation.stet) finds in its text, each with the same first and last byte. With `--for`, the answer takes the whole program's place, and has the bytes of a definition of the first name that's asked for.
-- **Remarks.** One that's accepted is attached to the first fragment that starts at its place, or to the whole program or answer. It's printed for every fragment with that number, and for no other, with the line and column of the fragment's first and last character in that student's text. One is refused if its fragment was found to be outside the answer. Lines may end with any mix of LF, CR LF and CR.
-- **A remark's words.** A line of remarks is passed over only if it's blank or starts with `#`. Any other is refused, or else all that follows its first `: ` is attached, apart from the blanks around it.
-- **Names in remarks.** A shortened name is accepted only if no other file fits it, even one that was left out.
-- **Exit codes.** If writing the output fails, the code is 3, though a closed pipe just ends the run with 141. Otherwise, it's 1 if a remark was refused.
+- **Matching.** Two fragments match exactly when they're the same tree, with variables numbered by where they're bound, even if hashes collide. src/resolved.stet says what a fragment's tree is.
+- **A number on either side.** Two lists are the same tree exactly when they have the same purpose, such as a call or a `cond` clause, and the same items in the same order. The only exception is the side that a number is on in a call of `+`, `*` or `=`. That's proved of one list at a time. That moving a number keeps the whole submission's group and remarks is only tested.
+- **Renaming.** Layout and the names of locals and helpers never change a tree, as long as each name is found to be bound in the same place. That it still is after a renaming is only tested.
+- **Groups.** Every submission that was read is listed exactly once, with just those that it matches. Members are in the order that they were read, and no group follows a smaller one.
+- **Files.** Every file that's named becomes one submission, or is left out with a warning. One that's left out doesn't change how the others are grouped.
+- **Fragments.** Every word, string, list and quotation in a submission is a fragment, with the right start and end. With `--for`, the whole answer is shown at a definition of the first name that's asked for.
+- **Remarks.** A remark is attached to the first fragment that starts at its place, or to the whole program or answer. It's copied to every fragment that matches that one, and to no other. Each copy has the right first and last line and column in that student's text, with any mix of LF, CR LF and CR.
+- **A remark's words.** A line of remarks is skipped only if it's blank or starts with `#`. Any other is refused, or else all that follows its first `: ` is attached, apart from the blanks around it.
+- **Names in remarks.** A shortened file name is accepted only if no other file fits it, even one that was left out.
+- **Exit codes.** If writing the output fails, the code is 3, unless a closed pipe has already ended the run with 141. Otherwise, `groups` picks 1 exactly when a file was left out, and `remarks` picks 1 if a remark was refused.
+
+The rules share three gaps, which rest on tests:
+- **What the code means.** The proofs take it as given which names are locals or quoted, what each list is for, and what's in an answer.
+- **The steps between.** Each rule is proved of one step, and not of a whole run. It's only tested that a remark's file and place are read rightly, that the attached remarks are the ones passed on to be printed, and that the program exits with the code that was picked.
+- **The printed text.** It's only tested that a member's line names the right file, and that a copy shows all of the remark's words and the right code.
 
 A few claims call the program's own functions, such as the parser and the formatters, and assume that those return.
 
 ## What's only tested
 - All of src/scopes.stet: which names are locals or quoted, which `λ` is a `lambda`, where each local is bound and in what order, and what each list is for. So it rests on tests that renaming never changes a group, that different `case` labels always do, and which tree a program has.
-- Which definitions are in an answer, which names are uses of helpers, their order, and the marking of what's outside. So it rests on tests that reordering definitions or changing code outside the answer never changes a group, that nothing is copied to such code, and that everyone in a group gets the same remarks.
+- Which definitions are in an answer, which names are uses of helpers, their order, and the marking of what's outside. So it rests on tests that reordering definitions or changing code outside the answer never changes a group, that a remark on such code is refused, that nothing is copied to it, and that everyone in a group gets the same remarks.
 - Which texts and remarks are accepted or refused, and whether a word is a name or a literal.
-- Reading the command line, splitting the remarks file into lines, reading a remark's file and place, and passing the remarks on to be printed. So that every copy has all of its words rests partly on tests.
-- That a file's name goes with its own text, the order of groups of one size, and the other exit codes of `remarks`.
-- What a heading, a member's line, a warning or a line of quoted code says, and the replacing of control characters.
+- Reading the command line, and splitting the remarks file into lines.
+- That a file's name goes with its own text, the order of groups of one size, and the other exit codes.
+- What a heading or a warning says, and the replacing of control characters.
 
 The tests compare generated programs with a separate model (src/model.tests), also with a hash under which everything collides. Those programs have every known form, top-level and inner definitions, quoted and empty lists, both kinds of bracket, spaces from outside ASCII, and locals, arguments and data that are named as keywords or operators. Some are given a student's slips, and some have their numbers moved, both where order counts and where it doesn't. For `--for`, classes are drawn with up to five helpers, which are shuffled, renamed and rewritten. slow/huge.sh, which is run by hand, tries a class of over 4 GiB.
 
-Adding to the table is proved not to panic until it holds 4 billion distinct fragments. Elsewhere, indexes and arithmetic are checked at run time. No input is known to fail such a check, but that or running out of memory would end the whole run.
+Adding to the table is proved to panic only at its own check for being full. That check is set at 4 billion distinct fragments, a figure that isn't proved. Elsewhere, indexes and arithmetic are checked at run time. No input is known to fail such a check, but that or running out of memory would end the whole run.
