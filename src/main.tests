@@ -122,6 +122,46 @@ test "a form that isn't in the language has its file left out, unless it's hidde
   })
 }
 
+const bad_cond = "expected a cond's clause, as (TEST VALUE ...)"
+
+test "a cond that lacks its clauses' brackets is reported, and gets no remarks" with scenarios {
+  with_tool(() => {
+    write_file("a.scm", "(define (f n) (cond (= n 0) 1 else 2))\n")
+    write_file("b.scm", "(define (f n) (cond ((= 0 n) 1) else 2))\n")
+    write_file("c.scm", "(define (f n) (cond ((= n 0) 1) (else 2)))\n")
+    write_file("r.txt", "c.scm:1:22: Use zero?\n")
+    expect run_command("remarks {each("", "--for f")} r.txt a.scm b.scm c.scm") == CommandResult {
+      exit_code: 1,
+      stdout: "c.scm:1:22-1:28: Use zero?\n    (= n 0)\n",
+      stderr: "shapes: left out a.scm:1:29: {bad_cond}\nshapes: left out b.scm:1:33: {bad_cond}\n",
+    }
+  })
+}
+
+test "a malformed cond or quote has its file left out, unless it's hidden or quoted"
+    with scenarios {
+  with_tool(() => {
+    programs: List<Str> = [
+      "(define (f x) (cond ()))\n",
+      "(define (f x) (cond 'x))\n",
+      "(define (f x) (quote))\n",
+      "(define (f x) (quote x y))\n",
+      "(define (f x) (cond (x) (else (cond))))\n",
+      "(define (f x) '((cond x) (quote)))\n",
+      "(define (f cond quote) (cond 1 (quote 2 3)))\n",
+      "(define (f p q) (p 1 (q 2 3)))\n",
+    ]
+    bad_quote = "expected (quote DATA), with just one item"
+    expect run_groups(programs, each("", "--for f")) == CommandResult {
+      exit_code: 1,
+      stdout: "4 submissions in 3 groups\n\nGroup 1: 2 submissions\n  g.scm\n  h.scm\n"
+        + "\nGroup 2: 1 submission\n  e.scm\n\nGroup 3: 1 submission\n  f.scm\n",
+      stderr: "shapes: left out a.scm:1:21: {bad_cond}\nshapes: left out b.scm:1:21: {bad_cond}\n"
+        + "shapes: left out c.scm:1:15: {bad_quote}\nshapes: left out d.scm:1:15: {bad_quote}\n",
+    }
+  })
+}
+
 test "a body's definition can't be named define, though a parameter can" with scenarios {
   with_tool(() => {
     result = run_groups([
