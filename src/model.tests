@@ -298,14 +298,7 @@ fn Writer.expression(edit self, scope: List<Int>, depth: Int) {
     }
     3 => {
       @open("cond", scope)
-      @open_list("clause")
-      if @rng.chance(0.3) {
-        @operation(scope, depth - 1)
-      } else {
-        for _ in 0..@rng.below(3) { @expression(scope, depth - 1) }
-      }
-
-      @put(")")
+      for _ in 0..@rng.below(4) { @cond_clause(scope, depth - 1) }
     }
     4 | 5 => {
       parameters = @new_variables(form, 3)
@@ -387,6 +380,17 @@ fn Writer.data_list(edit self, purpose: Str, depth: Int) {
   @open_list(purpose)
   if @rng.chance(0.2) { @put("quote", "quoted:") } else if @rng.chance(0.3) { @put("+", "quoted:") }
   for _ in 0..@rng.below(3) { @datum(depth) }
+  @put(")")
+}
+
+fn Writer.cond_clause(edit self, scope: List<Int>, depth: Int) {
+  @open_list("clause")
+  if @rng.chance(0.3) {
+    @operation(scope, depth)
+  } else {
+    for _ in 0..1 + @rng.below(2) { @expression(scope, depth) }
+  }
+
   @put(")")
 }
 

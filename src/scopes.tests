@@ -1,3 +1,5 @@
+import ./model
+
 // Rewrites a program with each local as #N, where its binder is the Nth in the text.
 fn numbered(text: Str) -> Text {
   tree = syntax.parse(text)
@@ -172,4 +174,54 @@ test "a definition that's named define gets the warning, even if it's called fur
 test "a name can't be bound twice in one place" {
   text = each("(lambda (a a) a)", "(let ((a 1) (a 2)) a)", "(let () (define a 1) (define a 2) a)")
   expect numbered(text) fails syntax.SyntaxError { mistake: :bound_twice, .. }
+}
+
+// What can stand for each part of README.md's forms, among the items below. Any can be a VALUE.
+const parameter_lists: List<Text> = ["()", "(x)"]
+const let_bindings: List<Text> = ["()", "((x 1))"]
+const do_bindings: List<Text> = let_bindings + ["((x 1 2))"]
+const case_clauses: List<Text> = ["((x) 1)", "(else 1)"]
+const clauses: List<Text> = ["(x)", "(x 1)", "((x))", "((x 1))", "((x 1 2))"] + case_clauses
+const form_items: List<Text> = ["x", "1", "'x", "()"] + clauses
+
+fn is_in_language(keyword: Str, items: [Text]) -> Bool {
+  has_bindings_and_body = items is [bindings, _, ..] and let_bindings.has(bindings)
+  match keyword {
+    "quote" => items.size == 1
+    "cond" => items.all(item => clauses.has(item))
+    "case" => items.size >= 2 and items[1..].all(item => case_clauses.has(item))
+    "lambda" | "λ" => items is [parameters, _, ..] and parameter_lists.has(parameters)
+    "define" => items is ["x", _] | ["(x)", _, ..]
+    "let" => has_bindings_and_body or (items is ["x", second, _, ..] and let_bindings.has(second))
+    "let*" | "letrec" | "letrec*" => has_bindings_and_body
+    "do" => items is [first, ending, ..] and do_bindings.has(first) and clauses.has(ending)
+    "else" => true
+    else => false
+  }
+}
+
+fn is_accepted(text: Str) -> Bool {
+  _ = resolve(syntax.parse(text)) catch _ { return false }
+  true
+}
+
+test "every small form is accepted just if it's in the language, or is hidden or quoted" {
+  var lists: List<List<Text>> = [[]]
+  for first in form_items {
+    lists.push([first])
+    for second in form_items {
+      lists.push([first, second])
+      for third in form_items { lists.push([first, second, third]) }
+    }
+  }
+
+  keyword = each(model.keywords)
+  var misjudged = List<Text>()
+  for items in lists {
+    form = "({keyword} {items.join(" ")})"
+    if is_accepted(form) != is_in_language(keyword, items) { misjudged.push(form) }
+    expect is_accepted("'{form} (let (({keyword} 1)) {form})")
+  }
+
+  expect misjudged == []
 }
