@@ -21,6 +21,7 @@ None.
     other side never changes a submission's group, or which remarks it gets. A local or a helper that has
     one of those names isn't that operator, or renaming it would break rule 1 or 8.
 12. Calls that differ in anything else that counts are never the same fragment.
+13. A file with a malformed known form is always reported, and never grouped.
 
 ## Other rules
 - The largest group is first. Ties, a group's members and the copied remarks follow the command line's
@@ -28,12 +29,14 @@ None.
   their fragments start.
 - A path that's given twice, spelled the same way, counts once. So does a name after `--for`.
 - `--for` takes the next argument as its name, even one that starts with a dash, as `->list` does.
-- A file with no code, or with a malformed form, is left out. So is one that binds a name twice in one
-  place (`let*` may), or has a `define` that's neither at the top level nor directly in a body.
+- A file with no code is left out. So is one that binds a name twice in one place (`let*` may), or has a
+  `define` that's neither at the top level nor directly in a body.
 - Scheme's other notation is refused: a lone dot, `` ` ``, `,`, `|`, braces, and a word that starts with
   `#` other than `#t` and `#f`.
 - All of Unicode's white space separates words, so a no-break space does. A zero-width space isn't
   white space, and is part of a name.
+- The warning for a malformed `cond` points at its first bad clause, and the one for a malformed `quote`
+  at its opening bracket. In a `cond`, `(quote x)` is a clause whose test is `quote`.
 - A `case` has one or more clauses, each with one or more expressions, and no body. Its labels are
   quoted data, so a list of them that's written `'a` is `(quote a)`. Any clause may start with `else`,
   but if a local hides that word, the clause is malformed.

@@ -101,6 +101,8 @@ It's a small part of Scheme, in UTF-8: names, numbers, `"strings"`, `#t`, `#f`, 
     (case KEY ((LABEL ...) VALUE ...) ... (else VALUE ...))
     (do ((NAME FIRST STEP) ...) (TEST VALUE ...) COMMAND ...), where any STEP may be missing
 
+A file with a malformed one is left out. Each clause of a `cond` is a list in brackets with at least a test, so `x`, `()` and `'x` aren't clauses, but `(cond (x))` and `(cond)` are accepted. A `quote` takes exactly one item.
+
 A `define` at the top level is global, and its name counts, unless `--for` makes it a helper. One in a body is local, and can't be named `define`. A form that starts with `λ` is the same as one that starts with `lambda`, and anywhere else `λ` is an ordinary name. `letrec*` binds as `letrec` does, but is a different word.
 
 A form that starts with `let-values`, `let*-values`, `define-values`, `case-lambda`, `define-syntax`, `let-syntax`, `letrec-syntax` or `quasiquote` isn't part of the language, and its file is left out. A local hides any keyword that it's named after, and in quoted data they're all just data.

@@ -114,7 +114,7 @@ fn Resolver.scan(edit self, from: Int, to: Int) {
     }
 
     match @keyword_of(index) else continue {
-      :quote => @roles[index + 2..@tree.after(index)].fill(:quoted)
+      :quote => @mark_quoted(index)
       :cond => @plan_cond(index)
       :case => @plan_case(index)
       :lambda => @plan_lambda(index)
@@ -131,18 +131,28 @@ fn Resolver.scan(edit self, from: Int, to: Int) {
   }
 }
 
+fn Resolver.mark_quoted(edit self, form: Int) {
+  if not has_two_items(@tree, form) { fail @tree.error(:bad_quote, form) }
+  @roles[form + 2..@tree.after(form)].fill(:quoted)
+}
+
+fn has_two_items(tree: Syntax, list: Int) -> Bool {
+  tree.item(list, 1) is not none and tree.item(list, 2) is none
+}
+
 fn Resolver.plan_cond(edit self, form: Int) {
   tree = @tree
-  tree.each_item(form, item => {
-    is_clause = is_in_brackets(tree, item)
-    if is_clause { @roles[item] = :clause }
-    @steps.push(:scan(if is_clause { item + 1 } else { item }, tree.after(item)))
+  tree.each_item(form, clause => {
+    if clause == form + 1 { return }  // That's the keyword.
+    if not starts_with_test(tree, clause) { fail tree.error(:bad_cond, clause) }
+    @roles[clause] = :clause
+    @steps.push(:scan(clause + 1, tree.after(clause)))
   })
 }
 
 // A list that's written with a quote mark is a quotation, and so can't start with a test.
-fn is_in_brackets(tree: Syntax, index: Int) -> Bool {
-  tree.token(index) is :list and tree.text[tree.nodes[index].start] != '\''
+fn starts_with_test(tree: Syntax, index: Int) -> Bool {
+  tree.item(index, 0) is some(first) and tree.token(first) is not :quote_mark
 }
 
 fn Resolver.plan_case(edit self, form: Int) {
@@ -249,8 +259,9 @@ fn Resolver.plan_names(edit self, pairs: Int, form: Int) {
 fn check_pairs(tree: Syntax, pairs: Int) {
   if tree.token(pairs) is not :list { fail tree.error(:bad_let, pairs) }
   tree.each_item(pairs, pair => {
-    has_two_items = tree.item(pair, 1) is not none and tree.item(pair, 2) is none
-    if not has_two_items or tree.token(pair + 1) is not :name { fail tree.error(:bad_let, pair) }
+    if not has_two_items(tree, pair) or tree.token(pair + 1) is not :name {
+      fail tree.error(:bad_let, pair)
+    }
   })
 }
 
@@ -259,9 +270,7 @@ fn Resolver.plan_do(edit self, form: Int) {
   bindings = form + 2
   ending = tree.item(form, 2) else fail tree.error(:bad_do, form)
   if tree.token(bindings) is not :list { fail tree.error(:bad_do, bindings) }
-  if not is_in_brackets(tree, ending) or tree.item(ending, 0) is none {
-    fail tree.error(:bad_do, ending)
-  }
+  if not starts_with_test(tree, ending) { fail tree.error(:bad_do, ending) }
 
   @roles[bindings] = :do_bindings
   @roles[ending] = :do_test

@@ -46,8 +46,14 @@ test "a quoted name isn't a variable" {
     == "(lambda (#1) 'x (quote (x)) '(lambda (y) y) #1)"
 }
 
-test "a quotation in a cond isn't a clause" {
-  expect numbered("(lambda (x) (cond 'x (x x)))") == "(lambda (#1) (cond 'x (#1 #1)))"
+test "a quotation in a cond isn't a clause, though it can be a clause's test" {
+  expect numbered("(lambda (x) (cond (x x) 'x ()))") fails syntax.SyntaxError {
+    mistake: :bad_cond,
+    offset: 24,
+  }
+
+  expect numbered("(lambda (x) (cond ('x x) (quote x)))")
+    == "(lambda (#1) (cond ('x #1) (quote #1)))"
 }
 
 test "a case's labels are data, and its key and values are code" {

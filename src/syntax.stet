@@ -44,6 +44,8 @@ pub table Mistake  | message: Str {
   unclosed_string  | "this string is never closed"
   nothing_quoted   | "nothing follows this quote mark"
   not_in_language  | "this isn't part of the language"
+  bad_quote        | "expected (quote DATA), with just one item"
+  bad_cond         | "expected a cond's clause, as (TEST VALUE ...)"
   bad_case         | "expected a key, and then clauses, each as ((LABEL ...) VALUE ...) or (else VALUE ...)"
   bad_lambda       | "expected (lambda (NAME ...) BODY ...)"
   bad_let          | "expected a list of bindings, each as (NAME VALUE), and then a body"
