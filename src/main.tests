@@ -179,6 +179,30 @@ test "a body's definition can't be named define, though a parameter can" with sc
   })
 }
 
+const named_keyword = "a top-level definition can't be named after a keyword"
+
+test "a top-level definition can't be named after a keyword, though a local can" with scenarios {
+  with_tool(() => {
+    own_quote = "(define (quote s) (string-append \"<\" s \">\"))\n"
+    result = run_groups([
+      "{own_quote}(define (f x y) (quote x))\n",
+      "{own_quote}(define (f y x) (quote x))\n",
+      "(define (f x) (do x))\n(define (do x) x)\n",
+      "(define else #t)\n(define (f x) (cond (x 1) (else 2)))\n",
+      "(define (f x) (define (quote s) s) (quote x))\n",
+      "(define (f y) (define (wrap t) t) (wrap y))\n",
+    ])
+    expect result == CommandResult {
+      exit_code: 1,
+      stdout: "3 submissions in 2 groups\n\nGroup 1: 2 submissions\n  e.scm\n  f.scm\n"
+        + "\nGroup 2: 1 submission\n  d.scm\n",
+      stderr: "shapes: left out a.scm:1:10: {named_keyword}\n"
+        + "shapes: left out b.scm:1:10: {named_keyword}\n"
+        + "shapes: left out c.scm:2:10: {named_keyword}\n",
+    }
+  })
+}
+
 test "a broken or missing file is reported, and changes nothing for the others" with scenarios {
   with_tool(() => {
     expect run_command("groups ann broken gone bo") == CommandResult {
