@@ -1,3 +1,4 @@
+import random
 import ./model
 
 // Writes out an answer, with each helper as #N, where it's the Nth to be bound.
@@ -72,6 +73,34 @@ test "a top-level definition can't be named after a keyword, whether it's called
   expect answer_of("{above}({keyword} y) y)", ["f"]) fails syntax.SyntaxError {
     mistake: :named_keyword,
     offset: above.size + 1,
+  }
+}
+
+test "whatever a top-level definition is named, it's refused at that name or is read as any other" (
+  seed: u32,
+) {
+  var rng = random.new(seed)
+  :accepted(program, _) = model.solution(model.draw_forms(edit rng), ["c"]) else return
+
+  // Its locals and helpers are v0, v1 and so on, so none of them can hide the new name.
+  words = program.renamed.split(' ').list()
+  with_for = each(false, true)
+  asked: List<Text> = if with_for { ["c"] } else { [] }
+  roles = resolve(syntax.parse(program.renamed), asked).roles
+  for name in model.keywords + ["if", "set!", "quote*"] {
+    changed = words.map(word => if word == "c" { "{name}" } else { "{word}" }).join(" ")
+    tree = syntax.parse(changed)
+    found = resolve(tree, asked.map(_ => "{name}")) catch syntax.SyntaxError(error) {
+      expect model.keywords.has(name) and (with_for or name != "else")
+      expect changed[..error.offset].trim_suffix("( ").ends_with("( define ")
+
+      // A call such as (c let) can become such a definition too, further up.
+      refused = changed[error.offset..].cut(' ').0
+      expect refused == name or (name == "define" and model.keywords.has(refused))
+      continue
+    }
+
+    expect found.roles == roles
   }
 }
 
