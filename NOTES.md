@@ -52,12 +52,12 @@ None.
   renaming that hides a keyword or a name in use isn't consistent.
 - The warning for a form that isn't part of the language points at its opening bracket.
 - A definition in a body can't be named `define`. Its file is left out, with a warning at that name. Any
-  other local can have that name, and without `--for` so can a global.
-- With `--for`, a file that has several faults is warned of the first of these: text that can't be read as
-  lists, a top-level definition that's named after a keyword or `else`, a malformed form, a name that's
-  asked for and missing, and a name in the answer that's defined twice. The keyword comes before the
-  forms because a call of that definition usually looks malformed. Of several missing or repeated names,
-  it's the first that's asked for or met.
+  other local can have that name.
+- A file that has several faults is warned of the first of these: text that can't be read as lists, a
+  top-level definition that's named after a keyword (or `else`, with `--for`), a malformed form, a name
+  that's asked for and missing, and a name in the answer that's defined twice. The keyword comes before
+  the forms because a call of that definition usually looks malformed. Of several missing or repeated
+  names, it's the first that's asked for or met.
 - The warning for a definition that's named after a keyword points at that name, and the one for a name
   that's defined twice points at the second definition's name.
 - Locals count as bound in the order that they come into scope. So the names of a body's definitions or

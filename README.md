@@ -84,7 +84,7 @@ Here Ann's helper is `go`, above `sum`. Bo's is `loop`, below it, beside a trial
 
 A remark on the whole submission comes first, at the definition of the first name that's asked for. One that's placed outside the answer is refused, and nothing is copied to code outside one.
 
-The whole file still has to be well formed. It's also left out if a name that's asked for isn't defined at its top level, if a name in its answer is defined there twice, or if any top-level definition is named `else` or after one of the keywords below.
+The whole file still has to be well formed. It's also left out if a name that's asked for isn't defined at its top level, if a name in its answer is defined there twice, or if any top-level definition is named `else`.
 
 There are two limits:
 - Every top-level expression is ignored, even `set!`. So two programs that set a helper to different values there can share a group.
@@ -105,7 +105,7 @@ A file with a malformed one is left out. Each clause of a `cond` is a list in br
 
 A `define` at the top level is global, and its name counts, unless `--for` makes it a helper. One in a body is local, and can't be named `define`. A form that starts with `λ` is the same as one that starts with `lambda`, and anywhere else `λ` is an ordinary name. `letrec*` binds as `letrec` does, but is a different word.
 
-A form that starts with `let-values`, `let*-values`, `define-values`, `case-lambda`, `define-syntax`, `let-syntax`, `letrec-syntax` or `quasiquote` isn't part of the language, and its file is left out. A local hides any keyword that it's named after, and in quoted data they're all just data.
+A form that starts with `let-values`, `let*-values`, `define-values`, `case-lambda`, `define-syntax`, `let-syntax`, `letrec-syntax` or `quasiquote` isn't part of the language, and its file is left out. A local hides any keyword that it's named after, and in quoted data they're all just data. But a file with a top-level definition that's named after any keyword, of a known form or one of these, is left out, with or without `--for`.
 
 Any other list is read as a call, which binds and quotes nothing, and there's no warning. So renaming a variable of `match` or `for/list` can change a submission's group.
 

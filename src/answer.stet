@@ -23,9 +23,9 @@ pub fn resolve(tree: Syntax, asked: [Text]) -> Scopes {
 
   if asked.is_empty() { return scopes.resolve(tree) }
 
-  // A keyword's name is refused first, since a call of that definition looks like a malformed form.
+  // A helper named else would be taken to be used by each else clause.
+  found = scopes.resolve(tree, can_define_else: false)
   defined = top_level_definitions(tree)
-  found = scopes.resolve(tree)
 
   var wanted = List<Definition>()
   for at, name in asked {
@@ -43,20 +43,15 @@ pub fn resolve(tree: Syntax, asked: [Text]) -> Scopes {
 }
 
 fn top_level_definitions(tree: Syntax) -> Definitions {
-  claim if succeeds {
-    every spelling, definition in result {
-      scopes.top_level_name(tree, definition.form) == definition.name
-        and tree.spelling(definition.name) == spelling
-    }
+  claim every spelling, definition in result {
+    scopes.top_level_name(tree, definition.form) == definition.name
+      and tree.spelling(definition.name) == spelling
   }
 
   var defined = Definitions()
   tree.each_item(syntax.root, form => {
     name = scopes.top_level_name(tree, form) else return
-    spelling = tree.spelling(name)
-    if scopes.is_reserved(spelling) { fail tree.error(:named_keyword, name) }
-
-    edit first = defined.get_or_insert(spelling, Definition { form, name })
+    edit first = defined.get_or_insert(tree.spelling(name), Definition { form, name })
     if first.form != form and first.repeat is none { first.repeat = name }
   })
 

@@ -64,14 +64,16 @@ test "a name in the answer can't be defined twice, though any other can" {
 
 test "a top-level definition can't be named after a keyword, whether it's called or not" {
   keyword = each(model.keywords)
-  above = "(define (f x) {each("x", "({keyword} x)")}) (define "
-  expect answer_of("{above}{keyword} 1)", ["f"]) fails syntax.SyntaxError {
-    mistake: :named_keyword,
+  above = "(define (f x) {each("x", "({keyword} x)", "(let)")}) (define "
+  asked: List<Text> = if keyword == "else" or each(false, true) { ["f"] } else { [] }
+  mistake: syntax.Mistake = if keyword == "else" { :named_else } else { :named_keyword }
+  expect answer_of("{above}{keyword} 1)", asked) fails syntax.SyntaxError {
+    mistake,
     offset: above.size,
   }
 
-  expect answer_of("{above}({keyword} y) y)", ["f"]) fails syntax.SyntaxError {
-    mistake: :named_keyword,
+  expect answer_of("{above}({keyword} y) y)", asked) fails syntax.SyntaxError {
+    mistake,
     offset: above.size + 1,
   }
 }

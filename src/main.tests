@@ -584,13 +584,17 @@ test "with --for, helpers' names, their order and trial calls don't matter" with
   })
 }
 
-test "without --for they all do, and any name can be defined, even twice" with scenarios {
+test "without --for they all do, and any name but a keyword can be defined, even twice"
+    with scenarios {
   with_tool(() => {
     write_sums()
     write_file("do.scm", "(define (do x) 1)\n(define k 1)\n(define k 2)\n")
-    expect run_command("groups ann.scm bo.scm do.scm") == CommandResult {
+    write_file("k.scm", "(define k 1)\n(define k 2)\n")
+    expect run_command("groups ann.scm bo.scm do.scm k.scm") == CommandResult {
+      exit_code: 1,
       stdout: "3 submissions in 3 groups\n\nGroup 1: 1 submission\n  ann.scm\n"
-        + "\nGroup 2: 1 submission\n  bo.scm\n\nGroup 3: 1 submission\n  do.scm\n",
+        + "\nGroup 2: 1 submission\n  bo.scm\n\nGroup 3: 1 submission\n  k.scm\n",
+      stderr: "shapes: left out do.scm:1:10: {named_keyword}\n",
     }
   })
 }
@@ -648,8 +652,8 @@ test "a file whose answer is missing or unclear is left out, with one warning" w
       exit_code: 1,
       stdout: "1 submission in 1 group\n\nGroup 1: 1 submission\n  e.scm\n",
       stderr: "shapes: left out a.scm:3:10: this name is in the answer, and is defined twice\n"
-        + "shapes: left out b.scm:2:10: with --for, a top-level definition can't be named after a "
-        + "keyword\nshapes: left out c.scm:2:7: expected a list of bindings, each as (NAME VALUE), "
+        + "shapes: left out b.scm:2:10: {named_keyword}\n"
+        + "shapes: left out c.scm:2:7: expected a list of bindings, each as (NAME VALUE), "
         + "and then a body\nshapes: left out d.scm: there's no top-level definition of f\n",
     }
   })

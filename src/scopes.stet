@@ -49,7 +49,10 @@ type Resolver {
   steps: List<Step> = [],
 }
 
-pub fn resolve(tree: Syntax) -> Scopes {
+pub fn resolve(tree: Syntax, can_define_else: Bool = true) -> Scopes {
+  // This comes first, since a call of a refused definition usually looks like a malformed form.
+  check_top_level_names(tree, can_define_else)
+
   var resolver = Resolver { tree, roles: List.filled(tree.nodes.size, Role.as_written) }
   resolver.steps.push(:enter_body(syntax.root + 1, syntax.root))
   while resolver.steps.pop() is some(step) {
@@ -66,6 +69,16 @@ pub fn resolve(tree: Syntax) -> Scopes {
   }
 
   Scopes { roles: take resolver.roles, locals: take resolver.locals }
+}
+
+// Only a local hides a keyword, so a call of a global with such a name would be misread.
+fn check_top_level_names(tree: Syntax, can_define_else: Bool) {
+  tree.each_item(syntax.root, form => {
+    name = top_level_name(tree, form) else return
+    spelling = tree.spelling(name)
+    if keyword_named(spelling) is not none { fail tree.error(:named_keyword, name) }
+    if spelling == "else".bytes and not can_define_else { fail tree.error(:named_else, name) }
+  })
 }
 
 // A foreign form is one of Scheme's that binds or quotes, and so would be misread as a call.
@@ -91,9 +104,6 @@ table keyword_named(name: [u8]) -> Keyword? {
   "quasiquote"          => :foreign
   else                  => none
 }
-
-// These are the names that mean something to this pass, unless a local hides them.
-pub fn is_reserved(name: [u8]) -> Bool { keyword_named(name) is not none or name == "else".bytes }
 
 // A local hides a keyword as it does any global, or else renaming a variable to `cond` would change
 // the tree. Nothing hides a quote mark.

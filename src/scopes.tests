@@ -131,10 +131,9 @@ test "a do has no body to define anything in" {
   }
 }
 
-test "a global hides no keyword, and its function's heading isn't part of the body" {
-  expect numbered("(define (define x y) x) (define (f z) z)")
-    == "(define (define #1 #2) #1) (define (f #3) #3)"
-  expect numbered("(define (define) 1)") == "(define (define) 1)"
+test "a global can't be named define, even where its heading looks like a definition" {
+  text = each("(define (define x y) x) (define (f z) z)", "(define (define) 1)")
+  expect numbered(text) fails syntax.SyntaxError { mistake: :named_keyword, offset: 9 }
 }
 
 test "a local hides a keyword, but not a quote mark" {

@@ -63,7 +63,7 @@ test "λ is lambda only where it starts a form" {
   expect match_up("(«λ» (x) x)", "(«lambda» (x) x)")
   expect match_up("(lambda (lambda) (λ () lambda))", "(λ (λ) (lambda () λ))")
   for program in [
-    "(f λ)", "'(λ (x) x)", "(define (λ x) x)", "(cond (λ (x) x))", "(case x ((λ) 1))",
+    "(f λ)", "'(λ (x) x)", "(do () (λ (x) x))", "(cond (λ (x) x))", "(case x ((λ) 1))",
   ] {
     expect not match_up(program, program.replace("λ", "lambda"))
   }

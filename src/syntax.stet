@@ -54,7 +54,8 @@ pub table Mistake  | message: Str {
   misplaced_define | "a define has to be at the top level, or directly in a body"
   named_define     | "a definition in a body can't be named define"
   bound_twice      | "this name is bound twice in one place"
-  named_keyword    | "with --for, a top-level definition can't be named after a keyword"
+  named_keyword    | "a top-level definition can't be named after a keyword"
+  named_else       | "with --for, a top-level definition can't be named else"
   defined_twice    | "this name is in the answer, and is defined twice"
 }
 
