@@ -229,6 +229,53 @@ test "a byte-order mark isn't code" with scenarios {
   })
 }
 
+test "a byte-order mark further down keeps a submission's remarks and columns" with scenarios {
+  with_tool(() => {
+    write_file("a.scm", "(define (f x) (car x))\n")
+    write_file("b.scm", "; Bo\n\u{feff}(define (f x) (car x))\n")
+    write_file("c.scm", "\u{feff}\u{feff}(define (f x) (car x))\n")
+    write_file("r.txt", "a.scm: Correct.\nb.scm:2:15: Is it empty?\n")
+    expect run_command("remarks {each("", "--for f")} r.txt a.scm b.scm c.scm")
+      == CommandResult { stdout: copies_despite_marks }
+  })
+}
+
+const copies_despite_marks = """
+  a.scm:1:1-1:22: Correct.
+      (define (f x) (car x))
+  a.scm:1:15-1:21: Is it empty?
+      (car x)
+  b.scm:2:1-2:22: Correct.
+      (define (f x) (car x))
+  b.scm:2:15-2:21: Is it empty?
+      (car x)
+  c.scm:1:1-1:22: Correct.
+      (define (f x) (car x))
+  c.scm:1:15-1:21: Is it empty?
+      (car x)
+
+  """
+
+test "a byte-order mark separates words, but is part of a string" with scenarios {
+  with_tool(() => {
+    programs: List<Str> = [
+      "(define (f x) (g x \"ab\"))\n",
+      "(define (f y)\u{feff}(g\u{feff}y \"ab\"\u{feff}))\n\u{feff}",
+      "(define (f x) (g x \"a\u{feff}b\"))\n",
+      "\u{feff}\n\u{feff}",
+      "(f \"\u{feff}\" \u{feff}(let))",
+    ]
+    expect run_groups(programs, each("", "--for f")) == CommandResult {
+      exit_code: 1,
+      stdout: "3 submissions in 2 groups\n\nGroup 1: 2 submissions\n  a.scm\n  b.scm\n"
+        + "\nGroup 2: 1 submission\n  c.scm\n",
+      stderr: "shapes: left out d.scm:1:1: there's no code in the file\n"
+        + "shapes: left out e.scm:1:7: expected a list of bindings, each as (NAME VALUE), "
+        + "and then a body\n",
+    }
+  })
+}
+
 test "a remark is copied to each student's own lines and words" with scenarios {
   with_tool(() => {
     write_file("notes", "\u{feff}# Week 1\r\n\r\nann:2:6: Is it empty?\r\nbo: Good.\r\n")
