@@ -23,7 +23,7 @@ pub const keywords: List<Text> = [
   "letrec*",
 ] + foreign_keywords
 
-const literals: List<Text> = ["1", "\"(;\n\""]
+const literals: List<Text> = ["1", "\"(;\n\"", "\"(;\n\u{feff}\""]
 
 // A number can go on either side of these.
 const operators: List<Text> = ["+", "*", "="]
@@ -40,6 +40,8 @@ const gaps: List<Text> = [
   "\r",
   "\u{a0}",
   "\u{3000} ",
+  "\u{feff}",
+  "\n\u{feff}\u{feff}",
   " ; é (\"\n\n",
 ]
 
@@ -537,7 +539,7 @@ fn Writer.is_quotation(self, first: Int, last: Int) -> Bool {
 }
 
 fn place_of_last_character(text: Str) -> Text {
-  plain = text.replace("\r\n", "\n").replace("\r", "\n")
+  plain = text.replace("\r\n", "\n").replace("\r", "\n").replace("\u{feff}", "")
   lines = plain.lines()
   "{lines.size}:{lines[lines.size - 1].char_count()}"
 }

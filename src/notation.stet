@@ -93,13 +93,14 @@ pub spec fn word_end(text: [u8], at: Int) -> Int {
   }
 }
 
-// The size of the character at `at` if Unicode calls it white space, and otherwise 0.
+// The size of the character at `at` if it's Unicode's white space or a byte-order mark, or else 0.
 pub spec fn space_size(text: [u8], at: Int) -> Int {
   match (text.get(at) else 0, text.get(at + 1) else 0, text.get(at + 2) else 0) {
     ('\t'..='\r' | ' ', _, _) => 1
     (0xc2, 0x85 | 0xa0, _) => 2
     (0xe2, 0x80, 0x80..=0x8a | 0xa8 | 0xa9 | 0xaf) => 3
     (0xe1, 0x9a, 0x80) | (0xe2, 0x81, 0x9f) | (0xe3, 0x80, 0x80) => 3
+    (0xef, 0xbb, 0xbf) => 3
     else => 0
   }
 }

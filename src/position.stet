@@ -14,7 +14,7 @@ pub fn Position.moved_to(self, text: [u8], offset: Size) -> Position {
   var line = @line, column = @column
   for at in @offset..offset {
     invariant line == line_at(text, at) or not @is_in(text)
-    invariant column == characters(text, line_start(text, at), at) + 1 or not @is_in(text)
+    invariant column == columns(text, line_start(text, at), at) + 1 or not @is_in(text)
 
     byte = text[at]
     if byte == '\n' or (byte == '\r' and text.get(at + 1) != '\n') {
@@ -32,7 +32,7 @@ fn starts_character(byte: u8) -> Bool { (byte & 0xc0) != 0x80 }
 
 pub spec fn Position.is_in(self, text: [u8]) -> Bool {
   @line == line_at(text, @offset)
-    and @column == characters(text, line_start(text, @offset), @offset) + 1
+    and @column == columns(text, line_start(text, @offset), @offset) + 1
 }
 
 pub spec fn line_at(text: [u8], offset: Int) -> Int {
@@ -58,11 +58,14 @@ spec fn starts_line(text: [u8], offset: Int) -> Bool {
   text.get(offset - 1) is some('\n' | '\r') and not is_inside_crlf
 }
 
+// How many characters start in from..to, apart from byte-order marks.
+pub spec fn columns(text: [u8], from: Int, to: Int) -> Int {
+  if not 0 <= from < to <= text.size { return 0 }
+  columns(text, from, to - 1) + if takes_column(text, to - 1) { 1 } else { 0 }
+}
+
 // In UTF-8, each character has one byte that isn't from 0x80 to 0xbf.
-pub spec fn characters(text: [u8], from: Int, to: Int) -> Int {
-  if 0 <= from <= to <= text.size {
-    text[from..to].count(byte => byte is not 0x80..=0xbf)
-  } else {
-    0
-  }
+spec fn takes_column(text: [u8], at: Int) -> Bool {
+  is_mark = text.get(at) == 0xef and text.get(at + 1) == 0xbb and text.get(at + 2) == 0xbf
+  text.get(at) is not some(0x80..=0xbf) and not is_mark
 }

@@ -1,7 +1,7 @@
 // An instructor's remarks. Each is written about one place in one submission, and is kept under the
 // shape of the fragment that's there.
 import ./classroom { Classroom, Submission }
-import ./position { Position, characters, line_at, line_start }
+import ./position { Position, columns, line_at, line_start }
 import ./shape_table { Shape }
 import ./shapes { Fragment }
 
@@ -152,12 +152,11 @@ fn fragment_at(submission: Submission, place: Place) -> Fragment? {
 }
 
 spec fn starts_at(text: [u8], fragment: Fragment, place: Place) -> Bool {
-  characters_before = characters(text, line_start(text, fragment.start), fragment.start)
+  columns_before = columns(text, line_start(text, fragment.start), fragment.start)
   match place {
     :whole_file => false
     :line(line) => line == line_at(text, fragment.start)
-    :exact(line, column) =>
-      line == line_at(text, fragment.start) and column == characters_before + 1
+    :exact(line, column) => line == line_at(text, fragment.start) and column == columns_before + 1
   }
 }
 

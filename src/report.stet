@@ -3,7 +3,7 @@
 import printf { replace_control_chars }
 import ./answer { NotDefined }
 import ./classroom { Classroom, Submission }
-import ./position { Position, characters, line_at, line_start }
+import ./position { Position, columns, line_at, line_start }
 import ./remarks { Occurrence, Remarks }
 import ./shapes { Fragment }
 import ./syntax { SyntaxError }
@@ -102,8 +102,8 @@ spec fn copy_of(submission: Submission, fragment: Fragment, remark: Str) -> [u8]
 // The line and column of a fragment's first character, and those of its last.
 spec fn span_in(text: [u8], fragment: Fragment) -> [u8] {
   (first, last) = (Int(fragment.start), Int(fragment.end) - 1)
-  first_column = characters(text, line_start(text, first), first) + 1
-  last_column = characters(text, line_start(text, last), last + 1)
+  first_column = columns(text, line_start(text, first), first) + 1
+  last_column = columns(text, line_start(text, last), last + 1)
   signed_decimal(line_at(text, first))
     + ":"
     + signed_decimal(first_column)
