@@ -22,6 +22,7 @@ None.
     one of those names isn't that operator, or renaming it would break rule 1 or 8.
 12. Calls that differ in anything else that counts are never the same fragment.
 13. A file with a malformed known form is always reported, and never grouped.
+14. A byte-order mark between a submission's words never changes its group.
 
 ## Other rules
 - The largest group is first. Ties, a group's members and the copied remarks follow the command line's
@@ -79,6 +80,6 @@ None.
 - The same words, attached twice to equal fragments, are printed once.
 - A line ends with LF, CR LF or CR, in a submission or in the remarks file.
 - A remarks file may start with a byte-order mark, or with two.
-- A column counts characters from 1. A tab is one, and a byte-order mark is none.
+- A column counts characters from 1. A tab is one, and a byte-order mark is none, even in a string.
 - Control characters in names, code and remarks are printed as U+FFFD, but a tab in code or a remark is
   printed as a space.

@@ -91,7 +91,7 @@ There are two limits:
 - In a remark, a helper's name matches as a local that's bound outside the fragment does, whatever the helper's own code is. So one on `(go xs 0)` reaches every call of a helper on a local and 0, even if that helper does something else, and one on a helper's name alone is refused. Helpers count as bound before all locals, in the order that they're first met.
 
 ## The language
-It's a small part of Scheme, in UTF-8: names, numbers, `"strings"`, `#t`, `#f`, `; comments`, and lists in `( )` or `[ ]`. These forms are known:
+It's a small part of Scheme, in UTF-8: names, numbers, `"strings"`, `#t`, `#f`, `; comments`, and lists in `( )` or `[ ]`. A byte-order mark separates words as a space does, except in a string, where it's part of the spelling. It never takes a column. These forms are known:
 
     (define NAME VALUE)                 (let ((NAME VALUE) ...) BODY ...)
     (define (NAME NAME ...) BODY ...)   (let NAME ((NAME VALUE) ...) BODY ...)
@@ -143,6 +143,6 @@ A few claims call the program's own functions, such as the parser and the format
 - That a file's name goes with its own text, the order of groups of one size, and the other exit codes.
 - What a heading or a warning says, and the replacing of control characters.
 
-The tests compare generated programs with a separate model (src/model.tests), also with a hash under which everything collides. Those programs have every known form, top-level and inner definitions, quoted and empty lists, both kinds of bracket, spaces from outside ASCII, and locals, arguments and data that are named as keywords or operators. Some are given a student's slips, and some have their numbers moved, both where order counts and where it doesn't. For `--for`, classes are drawn with up to five helpers, which are shuffled, renamed and rewritten. slow/huge.sh, which is run by hand, tries a class of over 4 GiB.
+The tests compare generated programs with a separate model (src/model.tests), also with a hash under which everything collides. Those programs have every known form, top-level and inner definitions, quoted and empty lists, both kinds of bracket, spaces from outside ASCII, byte-order marks, and locals, arguments and data that are named as keywords or operators. Some are given a student's slips, and some have their numbers moved, both where order counts and where it doesn't. For `--for`, classes are drawn with up to five helpers, which are shuffled, renamed and rewritten. slow/huge.sh, which is run by hand, tries a class of over 4 GiB.
 
 Adding to the table is proved to panic only at its own check for being full. That check is set at 4 billion distinct fragments, a figure that isn't proved. Elsewhere, indexes and arithmetic are checked at run time. No input is known to fail such a check, but that or running out of memory would end the whole run.

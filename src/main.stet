@@ -5,6 +5,7 @@ import io
 import system
 import ./answer
 import ./classroom { Classroom, Submission }
+import ./position { byte_order_mark }
 import ./remarks { Remarks }
 import ./report
 import ./syntax
@@ -30,8 +31,6 @@ const some_left_out: u8 = 1
 const could_not_start: u8 = 2
 const output_lost: u8 = 3
 
-const byte_order_mark = "\u{feff}"
-
 fn warn(message: Str) { Log.line("shapes: {system.unquoted_line(message)}") }
 
 // Returns the submissions that could be read, and the exit code. The others are reported.
@@ -51,11 +50,8 @@ fn read_submissions(files: [cli.File], asked: [Text]) -> (Classroom, u8) {
     io.read.calls.size == result.0.submissions.size + warn.calls.size
   }
 
-  // A submission's text is all that was just read, apart from a byte-order mark.
-  claim before Classroom.add(_, _, text) {
-    last io.read returned contents
-      and (contents == text or contents == byte_order_mark.bytes + text)
-  }
+  // A submission's text is all that was just read.
+  claim before Classroom.add(_, _, given) { last io.read returned contents and contents == given }
 
   var class = Classroom.new(asked), names = Set<Text>()
   for file in files {
@@ -64,13 +60,12 @@ fn read_submissions(files: [cli.File], asked: [Text]) -> (Classroom, u8) {
     if names.has(file.text()) { continue }
     names.add(file.text())
 
-    contents = io.read(file.path(), max_bytes: syntax.max_text_bytes) catch error {
+    text = io.read(file.path(), max_bytes: syntax.max_text_bytes) catch error {
       warn("left out {error.unquoted()}")
       class.leave_out(file.text())
       continue
     }
 
-    text = contents.strip_prefix(byte_order_mark) else contents
     class.add(file.text(), text) catch error {
       reason = match error {
         syntax.SyntaxError(mistake) => report.syntax_error(file.text(), text, mistake)

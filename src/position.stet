@@ -1,5 +1,7 @@
 // Lines and columns in a student's text, as an editor counts them. Both start at 1, and a column
-// counts characters, not bytes.
+// counts characters, not bytes. A byte-order mark takes no column.
+
+pub const byte_order_mark = "\u{feff}"
 
 // `offset` counts the bytes before this place.
 pub data Position { offset: Size = 0, line: Int = 1, column: Int = 1 }
@@ -20,7 +22,7 @@ pub fn Position.moved_to(self, text: [u8], offset: Size) -> Position {
     if byte == '\n' or (byte == '\r' and text.get(at + 1) != '\n') {
       line += 1
       column = 1
-    } else if starts_character(byte) {
+    } else if starts_character(byte) and not text[at..].starts_with(byte_order_mark) {
       column += 1
     }
   }

@@ -261,7 +261,8 @@ inline fn skip_blanks(text: [u8], from: Size) -> Size {
   }
 }
 
-// Code that's pasted from a web page or a document often has spaces from outside ASCII.
+// Code that's pasted from a web page or a document often has spaces from outside ASCII, and files
+// that are joined together can have a byte-order mark anywhere.
 inline fn blank_size(text: [u8], at: Size) -> Size {
   claim result == notation.space_size(text, at)
 
@@ -271,7 +272,7 @@ inline fn blank_size(text: [u8], at: Size) -> Size {
   }
 
   (character, size) = text.decode_char(at) else return 0
-  if character.is_space() { size } else { 0 }
+  if character.is_space() or character == '\u{feff}' { size } else { 0 }
 }
 
 inline fn end_of_word(text: [u8], start: Size) -> Size {

@@ -21,11 +21,11 @@ test "a quote mark takes just the next item" {
   expect texts_of_nodes("''(a) b")[1..] == ["''(a)", "'", "'(a)", "'", "(a)", "a", "b"]
 }
 
-test "each of Unicode's spaces separates words, and nothing else outside ASCII does" {
+test "Unicode's spaces and a byte-order mark separate words, and nothing else outside ASCII does" {
   for code in 0..0x1_0100 {
     character = Char.of(u32(code)) else continue
     text = "{character}a{character}b{character}"
-    if character.is_space() {
+    if character.is_space() or code == 0xfeff {
       expect texts_of_nodes(text)[1..] == ["a", "b"]
     } else if code > 0x7f {
       expect texts_of_nodes(text)[1..] == [text]
