@@ -231,13 +231,17 @@ test "a byte-order mark isn't code" with scenarios {
 
 test "a byte-order mark further down keeps a submission's remarks and columns" with scenarios {
   with_tool(() => {
-    write_file("a.scm", "(define (f x) (car x))\n")
-    write_file("b.scm", "; Bo\n\u{feff}(define (f x) (car x))\n")
-    write_file("c.scm", "\u{feff}\u{feff}(define (f x) (car x))\n")
+    write_marked_submissions()
     write_file("r.txt", "a.scm: Correct.\nb.scm:2:15: Is it empty?\n")
     expect run_command("remarks {each("", "--for f")} r.txt a.scm b.scm c.scm")
       == CommandResult { stdout: copies_despite_marks }
   })
+}
+
+fn write_marked_submissions() {
+  write_file("a.scm", "(define (f x) (car x))\n")
+  write_file("b.scm", "; Bo\n\u{feff}(define (f x) (car x))\n")
+  write_file("c.scm", "\u{feff}\u{feff}(define (f x) (car x))\n")
 }
 
 const copies_despite_marks = """
@@ -359,6 +363,19 @@ test "the first remark isn't lost to a byte-order mark, or to two" with scenario
     expect run_command("remarks r.txt a.scm b.scm") == CommandResult {
       stdout: "a.scm:1:13-1:19: Is it empty?\n    (car x)\nb.scm:2:3-2:9: Is it empty?\n    (car y)\n",
     }
+  })
+}
+
+test "remarks files that were saved with byte-order marks can be joined" with scenarios {
+  with_tool(() => {
+    write_marked_submissions()
+    write_file(
+      "r.txt",
+      "\u{feff}a.scm: Correct.\n\u{feff}b.scm:2:15: Is it empty?\n"
+        + "\u{feff}\u{feff}# More to come\n\u{feff}\n",
+    )
+    expect run_command("remarks {each("", "--for f")} r.txt a.scm b.scm c.scm")
+      == CommandResult { stdout: copies_despite_marks }
   })
 }
 
