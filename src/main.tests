@@ -379,6 +379,30 @@ test "remarks files that were saved with byte-order marks can be joined" with sc
   })
 }
 
+const kinds_of_line: List<Text> = [
+  "di: One.", " di:1:15: Two.", "", " ", "# di: Three.", "di:9: Four.", "gone: Five.", "Six.",
+]
+
+type MarkedLines = List<(u8, u8)> where it.size <= 8
+
+test "byte-order marks at the start of any lines of remarks change nothing" (drawn: MarkedLines)
+    with scenarios {
+  var plain = "", marked = ""
+  ending = each("\n", "\r\n", "\r")
+  for (kind, marks) in drawn {
+    line = kinds_of_line[Int(kind) % kinds_of_line.size] + ending
+    plain.add(line)
+    marked.add("\u{feff}".repeat(marks % 5) + line)
+  }
+
+  with_tool(() => {
+    write_file("notes", plain)
+    expected = run_command("remarks notes di")
+    write_file("notes", marked)
+    expect run_command("remarks notes di") == expected
+  })
+}
+
 // Most of these mean something elsewhere, in a remarks file or in a program.
 const remark_pieces: List<Text> = [
   "#",

@@ -21,13 +21,20 @@ pub fn Remarks.new() -> Remarks { Remarks { by_shape: Map() } }
 
 // Takes one line of a remarks file.
 pub fn Remarks.add_line(edit self, class: Classroom, line: Str) {
-  // A line is passed over only if it's blank or starts with #. Any other is attached or refused.
-  claim if succeeds and line.trim().get(0) is some(first) and first != '#' {
-    Remarks.attach returned _
+  spec written = past_marks(line.bytes).trim()
+
+  // A line is passed over just if it's blank or starts with #. Any other is attached or refused.
+  claim if written.get(0) is none | some('#') {
+    succeeds and identical(self, old self)
+  } else {
+    fails or Remarks.attach returned _
   }
 
+  // The file's name is what the line starts with.
+  claim before submission_named(_, name) { written.starts_with(name.bytes) }
+
   // What's attached is all that follows the location.
-  claim before Remarks.attach(_, _, _, _, words) { are_words_of(line.trim().bytes, words.bytes) }
+  claim before Remarks.attach(_, _, _, _, words) { are_words_of(written, words.bytes) }
 
   entry = line.trim()
   if entry.is_empty() or entry.starts_with("#") { return }
@@ -35,6 +42,13 @@ pub fn Remarks.add_line(edit self, class: Classroom, line: Str) {
 
   (file, place) = parse_location(location)
   @attach(class, submission_named(class, file), place, remark.trim())
+}
+
+// Byte-order marks at the start of a line aren't part of it.
+spec fn past_marks(line: [u8]) -> [u8] {
+  decreases line.size
+
+  if line.starts_with([0xef, 0xbb, 0xbf]) { past_marks(line[3..]) } else { line }
 }
 
 // These are all the words after the first colon and space, with only the blanks around them
