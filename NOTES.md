@@ -79,7 +79,7 @@ None.
   file fits, counting those that were left out. The location ends at the line's first `: `.
 - The same words, attached twice to equal fragments, are printed once.
 - A line ends with LF, CR LF or CR, in a submission or in the remarks file.
-- A remarks file may start with a byte-order mark, or with two.
+- In a remarks file, a byte-order mark that follows anything else on its line, even a blank, is kept.
 - A column counts characters from 1. A tab is one, and a byte-order mark is none, even in a string.
 - Control characters in names, code and remarks are printed as U+FFFD, but a tab in code or a remark is
   printed as a space.

@@ -17,7 +17,7 @@
       di.scm
 
 ## Remarks
-Write one on each line of a file, as in examples/remarks.txt. Lines that start with `#` are skipped.
+Write one on each line of a file, as in examples/remarks.txt. Blank lines and those that start with `#` are skipped. So are any byte-order marks at the start of a line, as when two files are joined.
 
 | Line | What the remark is about |
 |-|-|
@@ -124,7 +124,7 @@ These hold for every input, in a run that doesn't panic or run out of memory. Tw
 - **Files.** Every file that's named becomes one submission, or is left out with a warning. One that's left out doesn't change how the others are grouped.
 - **Fragments.** Every word, string, list and quotation in a submission is a fragment, with the right start and end. With `--for`, the whole answer is shown at a definition of the first name that's asked for.
 - **Remarks.** A remark is attached to the first fragment that starts at its place, or to the whole program or answer. It's copied to every fragment that matches that one, and to no other. Each copy has the right first and last line and column in that student's text, with any mix of LF, CR LF and CR.
-- **A remark's words.** A line of remarks is skipped only if it's blank or starts with `#`. Any other is refused, or else all that follows its first `: ` is attached, apart from the blanks around it.
+- **A remark's words.** A line of remarks is skipped just if it's blank or starts with `#`, after any byte-order marks at its start. Any other is refused, or else all that follows its first `: ` is attached, apart from the blanks around it.
 - **Names in remarks.** A shortened file name is accepted only if no other file fits it, even one that was left out.
 - **Exit codes.** If writing the output fails, the code is 3, unless a closed pipe has already ended the run with 141. Otherwise, `groups` picks 1 exactly when a file was left out, and `remarks` picks 1 if a remark was refused.
 

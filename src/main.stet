@@ -5,7 +5,6 @@ import io
 import system
 import ./answer
 import ./classroom { Classroom, Submission }
-import ./position { byte_order_mark }
 import ./remarks { Remarks }
 import ./report
 import ./syntax
@@ -121,7 +120,7 @@ fn print_remarks(remarks_file: cli.File, files: [cli.File], asked: [Text]) -> u8
 
   (class, reading_code) = read_submissions(files, asked)
   var attached = Remarks.new(), exit_code = reading_code
-  with_lf_endings = written.trim_prefix(byte_order_mark).replace("\r\n", "\n").replace("\r", "\n")
+  with_lf_endings = written.replace("\r\n", "\n").replace("\r", "\n")
   for index, line in with_lf_endings.lines() {
     attached.add_line(class, line) catch problem {
       warn("left out {remarks_file.text()}:{index + 1}: {problem.message}")

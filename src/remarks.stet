@@ -1,7 +1,7 @@
 // An instructor's remarks. Each is written about one place in one submission, and is kept under the
 // shape of the fragment that's there.
 import ./classroom { Classroom, Submission }
-import ./position { Position, columns, line_at, line_start }
+import ./position { Position, byte_order_mark, columns, line_at, line_start }
 import ./shape_table { Shape }
 import ./shapes { Fragment }
 
@@ -36,12 +36,26 @@ pub fn Remarks.add_line(edit self, class: Classroom, line: Str) {
   // What's attached is all that follows the location.
   claim before Remarks.attach(_, _, _, _, words) { are_words_of(written, words.bytes) }
 
-  entry = line.trim()
+  entry = without_leading_marks(line).trim()
   if entry.is_empty() or entry.starts_with("#") { return }
   (location, some(remark)) = entry.cut_text(": ") else fail Problem.malformed
 
   (file, place) = parse_location(location)
   @attach(class, submission_named(class, file), place, remark.trim())
+}
+
+// Files that are joined together can have byte-order marks on any line.
+fn without_leading_marks(line: Str) -> Str {
+  claim result.bytes == past_marks(line.bytes)
+
+  var rest = line
+  while rest.strip_prefix(byte_order_mark) is some(shorter) {
+    invariant past_marks(rest.bytes) == past_marks(line.bytes)
+
+    rest = shorter
+  }
+
+  rest
 }
 
 // Byte-order marks at the start of a line aren't part of it.
