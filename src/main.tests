@@ -525,6 +525,26 @@ test "a remark on a file that's left out doesn't move to another with a similar 
   })
 }
 
+test "./NAME in a remark finds the file that's given as NAME" with scenarios {
+  with_tool(() => {
+    for number, name in ["a.scm", "late/a.scm", "#7.scm", "late/b.scm"] {
+      write_file(name, "(f {number + 1})\n")
+    }
+
+    write_file(
+      "r.txt",
+      "./a.scm:1: Good.\n./#7.scm: Seven.\n#7.scm: A comment.\n./b.scm: Nobody.\n"
+        + "./late/b.scm:1:4: Why 4?\n",
+    )
+    expect run_command("remarks r.txt a.scm late/a.scm '#7.scm' late/b.scm") == CommandResult {
+      exit_code: 1,
+      stdout: "a.scm:1:1-1:5: Good.\n    (f 1)\n#7.scm:1:1-1:5: Seven.\n    (f 3)\n"
+        + "late/b.scm:1:4-1:4: Why 4?\n    4\n",
+      stderr: "shapes: left out r.txt:4: no submission that was read has that name\n",
+    }
+  })
+}
+
 test "it needs a command and a file" with scenarios {
   with_tool(() => {
     expect run_command("").exit_code == 2
