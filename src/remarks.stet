@@ -131,8 +131,15 @@ fn cut_number(text: Str) -> (Str, Int)? {
 
 // A name may leave out leading folders, as long as only one file fits it.
 fn submission_named(class: Classroom, name: Str) -> read Submission {
-  // It's never a guess: no other file could be meant, not even one that was left out.
-  claim if succeeds and result.name != name {
+  spec meant = if is_given(class, name) { name } else { name.trim_prefix("./") }
+
+  // A file that's given by that name is always found if it was read, and no other is in its place.
+  claim if is_given(class, meant) {
+    if was_read(class, meant) { succeeds and result.name == meant } else { fails }
+  }
+
+  // Otherwise it's never a guess: no other file could be meant, not even one that was left out.
+  claim if succeeds and not is_given(class, meant) {
     fits(result.name, name)
       and (every other in class.submissions { other == result or not fits(other.name, name) })
       and every other in class.left_out { not fits(other, name) }
@@ -150,6 +157,14 @@ fn submission_named(class: Classroom, name: Str) -> read Submission {
   }
 
   submissions[index]
+}
+
+spec fn was_read(class: Classroom, name: Str) -> Bool {
+  any one in class.submissions { one.name == name }
+}
+
+spec fn is_given(class: Classroom, name: Str) -> Bool {
+  was_read(class, name) or class.left_out.has(name)
 }
 
 spec fn fits(path: Str, name: Str) -> Bool {
