@@ -77,6 +77,7 @@ None.
   a later one is inside it.
 - A remark's file has to be among the submissions. Its name may leave out leading folders, if only one
   file fits, counting those that were left out. The location ends at the line's first `: `.
+- Only one `./` is taken off a remark's file name, so `././a.scm` finds `./a.scm`, but not `a.scm`.
 - The same words, attached twice to equal fragments, are printed once.
 - A line ends with LF, CR LF or CR, in a submission or in the remarks file.
 - In a remarks file, a byte-order mark that follows anything else on its line, even a blank, is kept.

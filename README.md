@@ -25,7 +25,9 @@ Write one on each line of a file, as in examples/remarks.txt. Blank lines and th
 | `ann.scm:2: TEXT` | The first fragment that starts on line 2 |
 | `ann.scm: TEXT` | The whole submission, so it goes to everyone in that group |
 
-A file's name can't be quoted. So one with `: ` in it can't be written, and one that starts with `#` makes the line a comment, unless a folder comes first. One that ends like `bo-10:30` needs both a line and a column, or it's read as a place in `bo-10`.
+`./NAME` means the file that's given as exactly `./NAME`, or else the one that's given as exactly `NAME`, counting files that were left out. Failing both, it's matched with the ends of paths as any name is, `./` and all, so `./b.scm` doesn't find `late/b.scm`. Copies show the name as the command line gave it.
+
+A file's name can't be quoted. So one with `: ` in it can't be written, and one that starts with `#` makes the line a comment, unless you write it as `./#7.scm`. One that ends like `bo-10:30` needs both a line and a column, or it's read as a place in `bo-10`.
 
 Each copy gives the fragment's first and last line and column, and quotes the student's own code.
 
@@ -125,7 +127,7 @@ These hold for every input, in a run that doesn't panic or run out of memory. Tw
 - **Fragments.** Every word, string, list and quotation in a submission is a fragment, with the right start and end. With `--for`, the whole answer is shown at a definition of the first name that's asked for.
 - **Remarks.** A remark is attached to the first fragment that starts at its place, or to the whole program or answer. It's copied to every fragment that matches that one, and to no other. Each copy has the right first and last line and column in that student's text, with any mix of LF, CR LF and CR.
 - **A remark's words.** A line of remarks is skipped just if it's blank or starts with `#`, after any byte-order marks at its start. Any other is refused, or else all that follows its first `: ` is attached, apart from the blanks around it.
-- **Names in remarks.** A shortened file name is accepted only if no other file fits it, even one that was left out.
+- **Names in remarks.** A file that's given as exactly that name, or else as that name without its `./`, is always the one that's found, and the remark is refused if it was left out. A shortened name is accepted only if no other file fits it, even one that was left out.
 - **Exit codes.** If writing the output fails, the code is 3, unless a closed pipe has already ended the run with 141. Otherwise, `groups` picks 1 exactly when a file was left out, and `remarks` picks 1 if a remark was refused.
 
 The rules share three gaps, which rest on tests:

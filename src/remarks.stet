@@ -129,7 +129,7 @@ fn cut_number(text: Str) -> (Str, Int)? {
   (before, try (try digits).parse_digits(10))
 }
 
-// A name may leave out leading folders, as long as only one file fits it.
+// A name may add ./ in front, or leave out leading folders as long as only one file fits it.
 fn submission_named(class: Classroom, name: Str) -> read Submission {
   spec meant = if is_given(class, name) { name } else { name.trim_prefix("./") }
 
@@ -146,8 +146,10 @@ fn submission_named(class: Classroom, name: Str) -> read Submission {
   }
 
   submissions = class.submissions
-  if submissions.find_where(one => one.name == name) is some(index) { return submissions[index] }
-  if class.left_out.has(name) { fail Problem.unknown_file }
+  if find_given(class, name) is some(index) { return submissions[index] }
+  if name.strip_prefix("./") is some(bare) and find_given(class, bare) is some(index) {
+    return submissions[index]
+  }
 
   ending = "/{name}"
   index = submissions.find_where(one => one.name.ends_with(ending)) else fail Problem.unknown_file
@@ -157,6 +159,13 @@ fn submission_named(class: Classroom, name: Str) -> read Submission {
   }
 
   submissions[index]
+}
+
+// Looks for the file that's given as exactly this name, and fails if it was left out.
+fn find_given(class: Classroom, name: Str) -> Int? {
+  found = class.submissions.find_where(one => one.name == name)
+  if found is none and class.left_out.has(name) { fail Problem.unknown_file }
+  found
 }
 
 spec fn was_read(class: Classroom, name: Str) -> Bool {
