@@ -492,6 +492,18 @@ test "nor do those in a file's name" with scenarios {
   })
 }
 
+test "a remark keeps its direction marks, though a student's code doesn't" with scenarios {
+  with_tool(() => {
+    words = "\u{5d4}\u{5e9}\u{5ea}\u{5de}\u{5e9}\u{5d5} \u{5d1}\u{200e}null?\u{200e}\u{200f}, "
+      + "\u{2066}(car x)\u{2069}"
+    write_file("a.scm", "(null? \"\u{202e}x\")\n")
+    write_file("r.txt", "a.scm: {words} \x1b[0m\n")
+    expect run_command("remarks r.txt a.scm") == CommandResult {
+      stdout: "a.scm:1:1-1:12: {words} \u{fffd}[0m\n    (null? \"\u{fffd}x\")\n",
+    }
+  })
+}
+
 test "blanks around a remark and after a line of code aren't printed" with scenarios {
   with_tool(() => {
     write_file("ed", "(f \t\n 1)")
