@@ -82,5 +82,6 @@ None.
 - A line ends with LF, CR LF or CR, in a submission or in the remarks file.
 - In a remarks file, a byte-order mark that follows anything else on its line, even a blank, is kept.
 - A column counts characters from 1. A tab is one, and a byte-order mark is none, even in a string.
-- Control characters in names, code and remarks are printed as U+FFFD, but a tab in code or a remark is
-  printed as a space.
+- Control characters, U+2028 and U+2029 in names, code and remarks are printed as U+FFFD, but a tab in
+  code or a remark is printed as a space. Direction marks are replaced in names and code, but not in a
+  remark's words.

@@ -43,6 +43,8 @@ Each copy gives the fragment's first and last line and column, and quotes the st
     cy.scm:3:12-3:30: length walks the whole list. Use null? instead.
         (= (length rest) 0)
 
+A remark's words keep their direction marks, which Hebrew and Arabic text has around pieces of code: U+061C, U+200E, U+200F, U+202A to U+202E and U+2066 to U+2069. In a file's name or a student's code, those are printed as U+FFFD, as control characters are.
+
 Locals that are bound outside a fragment match any locals that were bound in the same order. So `(car xs)` matches the `car` of any local, but in `(lambda (a b) …)`, `(- a b)` matches neither `(- b a)` nor `(- a a)`.
 
 A submission that can't be read, or a remark that can't be placed, is reported on standard error and left out. The rest are still printed, and the exit code is 1. It's 2 for a wrong command line, or a remarks file that can't be read, and 3 if the output couldn't all be written.
@@ -140,10 +142,10 @@ A few claims call the program's own functions, such as the parser and the format
 ## What's only tested
 - All of src/scopes.stet: which names are locals or quoted, which `λ` is a `lambda`, where each local is bound and in what order, and what each list is for. So it rests on tests that renaming never changes a group, that different `case` labels always do, and which tree a program has.
 - Which definitions are in an answer, which names are uses of helpers, their order, and the marking of what's outside. So it rests on tests that reordering definitions or changing code outside the answer never changes a group, that a remark on such code is refused, that nothing is copied to it, and that everyone in a group gets the same remarks.
-- Which texts and remarks are accepted or refused, and whether a word is a name or a literal.
+- Which texts and remarks are accepted or refused, and whether a word is a name or a literal. So it rests on tests that a malformed form is always reported. Those give each keyword every list of up to three items, out of eleven kinds.
 - Reading the command line, and splitting the remarks file into lines.
 - That a file's name goes with its own text, the order of groups of one size, and the other exit codes.
-- What a heading or a warning says, and the replacing of control characters.
+- What a heading or a warning says, and which characters are replaced when they're printed. That's tried for all of Unicode.
 
 The tests compare generated programs with a separate model (src/model.tests), also with a hash under which everything collides. Those programs have every known form, top-level and inner definitions, quoted and empty lists, both kinds of bracket, spaces from outside ASCII, byte-order marks, and locals, arguments and data that are named as keywords or operators. Some are given a student's slips, and some have their numbers moved, both where order counts and where it doesn't. For `--for`, classes are drawn with up to five helpers, which are shuffled, renamed and rewritten. slow/huge.sh, which is run by hand, tries a class of over 4 GiB.
 

@@ -421,6 +421,8 @@ const remark_pieces: List<Text> = [
   "%s",
   "λ",
   "\u{feff}",
+  "\u{200f}",
+  "\u{2067}",
   "Why?",
 ]
 

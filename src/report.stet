@@ -69,7 +69,7 @@ pub fn feedback(submission: Submission, attached: Remarks) -> Text {
       invariant report
         == before + remarks[..at].flat_map(one => copy_of(submission, marked[done], one))
 
-      report.add("{name}:{place}: {printable(remark)}\n    {code}\n")
+      report.add("{name}:{place}: {printable_remark(remark)}\n    {code}\n")
     }
   }
 
@@ -93,7 +93,7 @@ spec fn copy_of(submission: Submission, fragment: Fragment, remark: Str) -> [u8]
     + ":"
     + span_in(submission.text, fragment)
     + ": "
-    + printable(remark)
+    + printable_remark(remark)
     + "\n    "
     + excerpt(code)
     + "\n"
@@ -120,6 +120,21 @@ fn excerpt(fragment: [u8]) -> Text {
 }
 
 fn printable(text: Str) -> Text { replace_control_chars(text.replace("\t", " ")) }
+
+// A remark keeps its direction marks, which Hebrew and Arabic text has around pieces of code.
+fn printable_remark(words: Str) -> Text {
+  var printed = ""
+  for character in words.chars {
+    printed.push_char(match character {
+      '\u{61c}' | '\u{200e}' | '\u{200f}' => character
+      '\u{202a}'..='\u{202e}' | '\u{2066}'..='\u{2069}' => character
+      '\t' => ' '
+      else => if character.is_unsafe_to_print() { '\u{fffd}' } else { character }
+    })
+  }
+
+  printed
+}
 
 pub fn syntax_error(name: Str, text: [u8], error: SyntaxError) -> Text {
   place = Position {}.moved_to(text, error.offset)
