@@ -22,6 +22,8 @@ pub fn Position.moved_to(self, text: [u8], offset: Size) -> Position {
     if byte == '\n' or (byte == '\r' and text.get(at + 1) != '\n') {
       line += 1
       column = 1
+    } else if byte < 0x80 {
+      column += 1  // The next case would count ASCII too, but more slowly.
     } else if starts_character(byte) and not text[at..].starts_with(byte_order_mark) {
       column += 1
     }
