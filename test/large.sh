@@ -128,3 +128,32 @@ echo 'a:500001: Double it first.' > remarks.txt
 "$PROGRAM" remarks remarks.txt a b > out
 grep -qxF 'a:500001:1-500003:1: Double it first.' out
 grep -qxF 'b:500001:1-500003:7: Double it first.' out
+
+# 100,000 conds inside each other, with byte-order marks for b's spaces. In c, the last lacks a test.
+mark=$(printf '\357\273\277')
+awk 'BEGIN {
+  printf "(define (f x) "
+  for (n = 0; n < 100000; n++) printf "(cond ((quote a) 1) (else "
+  printf "\n(cond (x))"
+  for (n = 0; n < 200001; n++) printf ")"
+}' > a
+sed "s/ /$mark/g" a > b
+sed 's/(x)/()/' a > c
+for options in '' '--for f'; do
+  code=0
+  "$PROGRAM" groups $options a b c > out 2> err || code=$?
+  [ $code = 1 ]
+  grep -qx '2 submissions in 1 group' out
+  grep -q '^shapes: left out c:2:7: ' err
+done
+
+# A remark with a million right-to-left marks in its words, behind as many byte-order marks.
+million() { yes "$1" | head -n 1000000 | tr -d '\n'; }
+million "$(printf 'x\342\200\217')" > words
+{ echo '# Week 2'; million "$mark"; printf './b:2:6: '; cat words; } > remarks.txt
+"$PROGRAM" remarks remarks.txt a b > out
+for place in a:2:7-2:9 b:2:6-2:8; do
+  printf '%s: ' $place
+  cat words
+  printf '\n    (x)\n'
+done | cmp - out
