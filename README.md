@@ -129,7 +129,7 @@ These hold for every input, in a run that doesn't panic or run out of memory. Tw
 - **Fragments.** Every word, string, list and quotation in a submission is a fragment, with the right start and end. With `--for`, the whole answer is shown at a definition of the first name that's asked for.
 - **Remarks.** A remark is attached to the first fragment that starts at its place, or to the whole program or answer. It's copied to every fragment that matches that one, and to no other. Each copy has the right first and last line and column in that student's text, with any mix of LF, CR LF and CR.
 - **A remark's words.** A line of remarks is skipped just if it's blank or starts with `#`, after any byte-order marks at its start. Any other is refused, or else all that follows its first `: ` is attached, apart from the blanks around it.
-- **Names in remarks.** A file that's given as exactly that name, or else as that name without its `./`, is always the one that's found, and the remark is refused if it was left out. A shortened name is accepted only if no other file fits it, even one that was left out.
+- **Names in remarks.** A file that's given under exactly the name in a remark, or else under that name without its `./`, is always the one that's found, and the remark is refused if it was left out. A shortened name is accepted only if no other file fits it, even one that was left out.
 - **Exit codes.** If writing the output fails, the code is 3, unless a closed pipe has already ended the run with 141. Otherwise, `groups` picks 1 exactly when a file was left out, and `remarks` picks 1 if a remark was refused.
 
 The rules share three gaps, which rest on tests:
