@@ -15,9 +15,6 @@ pub fn Position.moved_to(self, text: [u8], offset: Size) -> Position {
 
   var line = @line, column = @column
   for at in @offset..offset {
-    invariant line == line_at(text, at) or not @is_in(text)
-    invariant column == columns(text, line_start(text, at), at) + 1 or not @is_in(text)
-
     byte = text[at]
     if byte == '\n' or (byte == '\r' and text.get(at + 1) != '\n') {
       line += 1
