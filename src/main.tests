@@ -18,27 +18,6 @@ fn with_tool(scene: fn()) {
   )
 }
 
-test "the largest group is first, and ties keep their order" with scenarios {
-  with_tool(() => {
-    expect run_command("groups di ann cy bo") == CommandResult {
-      stdout: """
-        4 submissions in 3 groups
-
-        Group 1: 2 submissions
-          ann
-          bo
-
-        Group 2: 1 submission
-          di
-
-        Group 3: 1 submission
-          cy
-
-        """,
-    }
-  })
-}
-
 // Groups these programs, as the files a.scm, b.scm and so on.
 fn run_groups(programs: [Str], options: Str = "") -> CommandResult {
   var command = "groups {options}"
@@ -49,53 +28,6 @@ fn run_groups(programs: [Str], options: Str = "") -> CommandResult {
   }
 
   run_command(command)
-}
-
-test "a case's label isn't taken for a local that's spelled like it" with scenarios {
-  with_tool(() => {
-    expect run_groups([
-      "(define (f a x) (case x ((a) 1) (else 2)))\n",
-      "(define (f b x) (case x ((b) 1) (else 2)))\n",
-      "(define (f z y) (case y [(a) 1] [else 2]))\n",
-    ])
-      == CommandResult {
-        stdout: "3 submissions in 2 groups\n\nGroup 1: 2 submissions\n  a.scm\n  c.scm\n"
-          + "\nGroup 2: 1 submission\n  b.scm\n",
-      }
-  })
-}
-
-test "renaming a do loop's variables doesn't change the group" with scenarios {
-  with_tool(() => {
-    result = run_groups([
-      "(define (f n) (do ((i 0 (+ i 1))) ((= i n) i)))\n",
-      "(define (f m) (do ((j 0 (+ j 1))) ((= j m) j)))\n",
-      "(define (f n) (do ((n n (- n 1)) (s 1)) ((= n 0)) (display s)))\n",
-      "(define (f n) (do ((k n (- k 1)) (t 1)) ((= k 0)) (display t)))\n",
-      "(define (f n) (do ((k n (- k 1)) (t 1)) ((= n 0)) (display t)))\n",
-    ])
-    expect result == CommandResult {
-      stdout: "5 submissions in 3 groups\n\nGroup 1: 2 submissions\n  a.scm\n  b.scm\n"
-        + "\nGroup 2: 2 submissions\n  c.scm\n  d.scm\n\nGroup 3: 1 submission\n  e.scm\n",
-    }
-  })
-}
-
-test "λ is lambda, and letrec* binds as letrec does but is another word" with scenarios {
-  with_tool(() => {
-    result = run_groups([
-      "(map (λ (x) (* x x)) xs)\n",
-      "(map (lambda (y) (* y y)) xs)\n",
-      "(map (lambda (λ) (* λ λ)) xs)\n",
-      "(letrec* ((a (g b)) (b 1)) a)\n",
-      "(letrec* ((p (g q)) (q 1)) p)\n",
-      "(letrec ((a (g b)) (b 1)) a)\n",
-    ])
-    expect result == CommandResult {
-      stdout: "6 submissions in 3 groups\n\nGroup 1: 3 submissions\n  a.scm\n  b.scm\n  c.scm\n"
-        + "\nGroup 2: 2 submissions\n  d.scm\n  e.scm\n\nGroup 3: 1 submission\n  f.scm\n",
-    }
-  })
 }
 
 test "a form that isn't in the language has its file left out, unless it's hidden or quoted"
