@@ -808,215 +808,6 @@ test "the command line orders the helpers, and says where an answer is shown" wi
   })
 }
 
-test "the side that a number is on doesn't change the group" with scenarios {
-  with_tool(() => {
-    programs: List<Str> = [
-      "(define (odd n)\n  (if (= n 0) 1 (+ (* 2 n) 1)))\n",
-      "(define (odd k)\n  (if (= 0 k) 1 (+ 1 (* k 2))))\n",
-      "(define (odd n)\n  (if (= n 0) 1 (* (+ 2 n) 1)))\n",
-      "(define (odd m)\n  (if [= 0 m] 1 (+ (* m 2) 1)))\n",
-    ]
-    expect run_groups(programs) == CommandResult {
-      stdout: "4 submissions in 2 groups\n\nGroup 1: 3 submissions\n  a.scm\n  b.scm\n  d.scm\n"
-        + "\nGroup 2: 1 submission\n  c.scm\n",
-    }
-  })
-}
-
-test "order still counts in a call of any other name" with scenarios {
-  with_tool(() => {
-    programs: List<Str> = [
-      "(define (f x y) (- x 1))\n",
-      "(define (f x y) (- 1 x))\n",
-      "(define (f x y) (< x 1))\n",
-      "(define (f x y) (< 1 x))\n",
-      "(define (f x y) (max x 1))\n",
-      "(define (f x y) (max 1 x))\n",
-      "(define (f x y) (+ x 1))\n",
-      "(define (f x y) (+ 1 x))\n",
-      "(define (f x y) (+ 1 y))\n",
-    ]
-    expect run_groups(programs) == CommandResult {
-      stdout: "9 submissions in 8 groups\n\nGroup 1: 2 submissions\n  g.scm\n  h.scm\n"
-        + "\nGroup 2: 1 submission\n  a.scm\n\nGroup 3: 1 submission\n  b.scm\n"
-        + "\nGroup 4: 1 submission\n  c.scm\n\nGroup 5: 1 submission\n  d.scm\n"
-        + "\nGroup 6: 1 submission\n  e.scm\n\nGroup 7: 1 submission\n  f.scm\n"
-        + "\nGroup 8: 1 submission\n  i.scm\n",
-    }
-  })
-}
-
-test "order still counts with more arguments, and with two numbers or none" with scenarios {
-  with_tool(() => {
-    programs: List<Str> = [
-      "(define (f x y) (+ x y))\n",
-      "(define (f x y) (+ y x))\n",
-      "(define (f x y) (* 2 3))\n",
-      "(define (f x y) (* 3 2))\n",
-      "(define (f x y) (+ 1 x y))\n",
-      "(define (f x y) (+ x 1 y))\n",
-      "(define (f x y) (= x \"1\"))\n",
-      "(define (f x y) (= \"1\" x))\n",
-      "(define (f x y) (= x #t))\n",
-      "(define (f x y) (= #t x))\n",
-    ]
-    expect run_groups(programs) == CommandResult {
-      stdout: "10 submissions in 10 groups\n\nGroup 1: 1 submission\n  a.scm\n"
-        + "\nGroup 2: 1 submission\n  b.scm\n\nGroup 3: 1 submission\n  c.scm\n"
-        + "\nGroup 4: 1 submission\n  d.scm\n\nGroup 5: 1 submission\n  e.scm\n"
-        + "\nGroup 6: 1 submission\n  f.scm\n\nGroup 7: 1 submission\n  g.scm\n"
-        + "\nGroup 8: 1 submission\n  h.scm\n\nGroup 9: 1 submission\n  i.scm\n"
-        + "\nGroup 10: 1 submission\n  j.scm\n",
-    }
-  })
-}
-
-test "a number moves at any depth and keeps its spelling, and '1 isn't one" with scenarios {
-  with_tool(() => {
-    programs: List<Str> = [
-      "(define (f x y) (* -1 (* 0.5 (+ 1/2 x))))\n",
-      "(define (f x y) (* (* (+ x 1/2) 0.5) -1))\n",
-      "(define (f x y) (+ x 1))\n",
-      "(define (f x y) (+ 1.0 x))\n",
-      "(define (f x y) (+ '1 x))\n",
-      "(define (f x y) (+ x '1))\n",
-      "(define (f x y) (+ 2 '1))\n",
-      "(define (f x y) (+ '1 2))\n",
-    ]
-    expect run_groups(programs) == CommandResult {
-      stdout: "8 submissions in 6 groups\n\nGroup 1: 2 submissions\n  a.scm\n  b.scm\n"
-        + "\nGroup 2: 2 submissions\n  g.scm\n  h.scm\n\nGroup 3: 1 submission\n  c.scm\n"
-        + "\nGroup 4: 1 submission\n  d.scm\n\nGroup 5: 1 submission\n  e.scm\n"
-        + "\nGroup 6: 1 submission\n  f.scm\n",
-    }
-  })
-}
-
-test "quoted data is compared as it's written" with scenarios {
-  with_tool(() => {
-    programs: List<Str> = [
-      "(define (f x y) (g '(+ 1 z)))\n",
-      "(define (f x y) (g '(+ z 1)))\n",
-      "(define (f x y) (g (quote (+ z 1))))\n",
-      "(define (f x y) (g (+ 1 z)))\n",
-      "(define (f x y) (g (+ z 1)))\n",
-    ]
-    expect run_groups(programs) == CommandResult {
-      stdout: "5 submissions in 3 groups\n\nGroup 1: 2 submissions\n  b.scm\n  c.scm\n"
-        + "\nGroup 2: 2 submissions\n  d.scm\n  e.scm\n\nGroup 3: 1 submission\n  a.scm\n",
-    }
-  })
-}
-
-test "a remark on a call, or around it, reaches both ways of writing it" with scenarios {
-  with_tool(() => {
-    write_file(
-      "ann.scm",
-      "(define (sum xs)\n  (if (= (length xs) 0)\n      0\n      (+ (car xs) (sum (cdr xs)))))\n",
-    )
-    write_file(
-      "bo.scm",
-      "(define (sum l)\n  (if (= 0\n"
-        + "         (length l))\n      0\n      (+ (car l) (sum (cdr l)))))\n",
-    )
-    write_file("cy.scm", "(define (last l)\n  (if (= 1 (length l)) (car l) (last (cdr l))))\n")
-    write_file("r.txt", "ann.scm:2:7: Use null? instead.\nbo.scm: Correct.\n")
-    expect run_command("remarks r.txt ann.scm bo.scm cy.scm") == CommandResult {
-      stdout: """
-        ann.scm:1:1-4:35: Correct.
-            (define (sum xs) ...
-        ann.scm:2:7-2:23: Use null? instead.
-            (= (length xs) 0)
-        bo.scm:1:1-5:33: Correct.
-            (define (sum l) ...
-        bo.scm:2:7-3:20: Use null? instead.
-            (= 0 ...
-
-        """,
-    }
-  })
-}
-
-test "remarks inside such a call are in the order of each student's text" with scenarios {
-  with_tool(() => {
-    write_file("ann.scm", "(define (area r) (* 3.14 (sqr r)))\n")
-    write_file("bo.scm", "(define (area x) (* (sqr x) 3.14))\n")
-    write_file("r.txt", "ann.scm:1:21: Use pi.\nbo.scm:1:21: Good use of sqr.\n")
-    expect run_command("remarks r.txt ann.scm bo.scm") == CommandResult {
-      stdout: """
-        ann.scm:1:21-1:24: Use pi.
-            3.14
-        ann.scm:1:26-1:32: Good use of sqr.
-            (sqr r)
-        bo.scm:1:21-1:27: Good use of sqr.
-            (sqr x)
-        bo.scm:1:29-1:32: Use pi.
-            3.14
-
-        """,
-    }
-  })
-}
-
-test "with --for, a number can go on either side too" with scenarios {
-  with_tool(() => {
-    write_file(
-      "ann.scm",
-      "(define (go xs n)\n"
-        + "  (if (null? xs) n (go (cdr xs) (+ n 1))))\n(define (len xs) (go xs 0))\n",
-    )
-    write_file(
-      "bo.scm",
-      "(define (len l) (loop l 0))\n(define (loop l k)\n"
-        + "  (if (null? l) k (loop (cdr l) (+ 1 k))))\n(display (+ 1 (len '(a))))\n",
-    )
-    write_file(
-      "cy.scm",
-      "(define (len l) (loop 0 l))\n"
-        + "(define (loop k l)\n  (if (null? l) k (loop (+ 1 k) (cdr l))))\n",
-    )
-    write_file("r.txt", "ann.scm: Correct.\nann.scm:2:33: add1 says this in one word.\n")
-    expect run_command("remarks --for len r.txt ann.scm bo.scm cy.scm") == CommandResult {
-      stdout: """
-        ann.scm:3:1-3:27: Correct.
-            (define (len xs) (go xs 0))
-        ann.scm:2:33-2:39: add1 says this in one word.
-            (+ n 1)
-        bo.scm:1:1-1:27: Correct.
-            (define (len l) (loop l 0))
-        bo.scm:3:33-3:39: add1 says this in one word.
-            (+ 1 k)
-        cy.scm:3:25-3:31: add1 says this in one word.
-            (+ 1 k)
-
-        """,
-    }
-  })
-}
-
-test "a top-level + is still the operator, unless --for makes it a helper" with scenarios {
-  with_tool(() => {
-    programs: List<Str> = [
-      "(define (+ a b) a)\n(define (f x) (+ 1 x))\n",
-      "(define (+ a b) a)\n(define (f x) (+ x 1))\n",
-      "(define (g a b) a)\n(define (f x) (g 1 x))\n",
-    ]
-    expect run_groups(programs) == CommandResult {
-      stdout: "3 submissions in 2 groups\n\nGroup 1: 2 submissions\n  a.scm\n  b.scm\n"
-        + "\nGroup 2: 1 submission\n  c.scm\n",
-    }
-
-    expect run_groups(programs, "--for f") == CommandResult {
-      stdout: "3 submissions in 2 groups\n\nGroup 1: 2 submissions\n  a.scm\n  c.scm\n"
-        + "\nGroup 2: 1 submission\n  b.scm\n",
-    }
-
-    expect run_groups(programs[..2], "--for f --for +") == CommandResult {
-      stdout: "2 submissions in 1 group\n\nGroup 1: 2 submissions\n  a.scm\n  b.scm\n",
-    }
-  })
-}
-
 // `warnings` has how the warning for each student who's left out should begin and end.
 data DrawnClass {
   options: Text,

@@ -20,6 +20,12 @@ pub fn run_groups(submissions: [File], options: Str = "") -> CommandResult {
   run("groups {options} {quoted_names(submissions)}", submissions)
 }
 
+// The remarks are written to the file r.txt.
+pub fn run_remarks(remarks: Str, submissions: [File], options: Str = "") -> CommandResult {
+  remarks_file: File = ("r.txt", remarks)
+  run("remarks {options} r.txt {quoted_names(submissions)}", submissions + [remarks_file])
+}
+
 fn quoted_names(files: [File]) -> Text { files.map(file => "'{file.0}'").join(" ") }
 
 // What `groups` prints for these groups, in this order.
