@@ -30,123 +30,7 @@ fn run_groups(programs: [Str], options: Str = "") -> CommandResult {
   run_command(command)
 }
 
-test "a form that isn't in the language has its file left out, unless it's hidden or quoted"
-    with scenarios {
-  with_tool(() => {
-    result = run_groups([
-      "(define (f) (let-values (((a b) (g))) a))\n",
-      "(define (f x) (quasiquote x))\n",
-      "(define (f x) (do ((x 0 1 2)) (#t)))\n",
-      "(define (f x) (case x (1 2)))\n",
-      "(define (f do quasiquote) (do (quasiquote '(let-values))))\n",
-      "(define (f g h) (g (h '(let-values))))\n",
-    ])
-    expect result == CommandResult {
-      exit_code: 1,
-      stdout: "2 submissions in 1 group\n\nGroup 1: 2 submissions\n  e.scm\n  f.scm\n",
-      stderr: "shapes: left out a.scm:1:13: this isn't part of the language\n"
-        + "shapes: left out b.scm:1:15: this isn't part of the language\n"
-        + "shapes: left out c.scm:1:20: expected (do ((NAME FIRST STEP) ...) (TEST VALUE ...) "
-        + "COMMAND ...)\n"
-        + "shapes: left out d.scm:1:24: expected a key, and then clauses, each as "
-        + "((LABEL ...) VALUE ...) or (else VALUE ...)\n",
-    }
-  })
-}
-
-const bad_cond = "expected a cond's clause, as (TEST VALUE ...)"
-
-test "a cond that lacks its clauses' brackets is reported, and gets no remarks" with scenarios {
-  with_tool(() => {
-    write_file("a.scm", "(define (f n) (cond (= n 0) 1 else 2))\n")
-    write_file("b.scm", "(define (f n) (cond ((= 0 n) 1) else 2))\n")
-    write_file("c.scm", "(define (f n) (cond ((= n 0) 1) (else 2)))\n")
-    write_file("r.txt", "c.scm:1:22: Use zero?\n")
-    expect run_command("remarks {each("", "--for f")} r.txt a.scm b.scm c.scm") == CommandResult {
-      exit_code: 1,
-      stdout: "c.scm:1:22-1:28: Use zero?\n    (= n 0)\n",
-      stderr: "shapes: left out a.scm:1:29: {bad_cond}\nshapes: left out b.scm:1:33: {bad_cond}\n",
-    }
-  })
-}
-
-test "a malformed cond or quote has its file left out, unless it's hidden or quoted"
-    with scenarios {
-  with_tool(() => {
-    programs: List<Str> = [
-      "(define (f x) (cond ()))\n",
-      "(define (f x) (cond 'x))\n",
-      "(define (f x) (quote))\n",
-      "(define (f x) (quote x y))\n",
-      "(define (f x) (cond (x) (else (cond))))\n",
-      "(define (f x) '((cond x) (quote)))\n",
-      "(define (f cond quote) (cond 1 (quote 2 3)))\n",
-      "(define (f p q) (p 1 (q 2 3)))\n",
-    ]
-    bad_quote = "expected (quote DATA), with just one item"
-    expect run_groups(programs, each("", "--for f")) == CommandResult {
-      exit_code: 1,
-      stdout: "4 submissions in 3 groups\n\nGroup 1: 2 submissions\n  g.scm\n  h.scm\n"
-        + "\nGroup 2: 1 submission\n  e.scm\n\nGroup 3: 1 submission\n  f.scm\n",
-      stderr: "shapes: left out a.scm:1:21: {bad_cond}\nshapes: left out b.scm:1:21: {bad_cond}\n"
-        + "shapes: left out c.scm:1:15: {bad_quote}\nshapes: left out d.scm:1:15: {bad_quote}\n",
-    }
-  })
-}
-
-test "a body's definition can't be named define, though a parameter can" with scenarios {
-  with_tool(() => {
-    result = run_groups([
-      "(define (f g) (define h +) (h g 2) g)\n",
-      "(define (f g) (define define +) (define g 2) g)\n",
-      "(define (f define) (define 1 2))\n",
-      "(define (f h) (h 1 2))\n",
-    ])
-    expect result == CommandResult {
-      exit_code: 1,
-      stdout: "3 submissions in 2 groups\n\nGroup 1: 2 submissions\n  c.scm\n  d.scm\n"
-        + "\nGroup 2: 1 submission\n  a.scm\n",
-      stderr: "shapes: left out b.scm:1:23: a definition in a body can't be named define\n",
-    }
-  })
-}
-
 const named_keyword = "a top-level definition can't be named after a keyword"
-
-test "a top-level definition can't be named after a keyword, though a local can" with scenarios {
-  with_tool(() => {
-    own_quote = "(define (quote s) (string-append \"<\" s \">\"))\n"
-    result = run_groups([
-      "{own_quote}(define (f x y) (quote x))\n",
-      "{own_quote}(define (f y x) (quote x))\n",
-      "(define (f x) (do x))\n(define (do x) x)\n",
-      "(define else #t)\n(define (f x) (cond (x 1) (else 2)))\n",
-      "(define (f x) (define (quote s) s) (quote x))\n",
-      "(define (f y) (define (wrap t) t) (wrap y))\n",
-    ])
-    expect result == CommandResult {
-      exit_code: 1,
-      stdout: "3 submissions in 2 groups\n\nGroup 1: 2 submissions\n  e.scm\n  f.scm\n"
-        + "\nGroup 2: 1 submission\n  d.scm\n",
-      stderr: "shapes: left out a.scm:1:10: {named_keyword}\n"
-        + "shapes: left out b.scm:1:10: {named_keyword}\n"
-        + "shapes: left out c.scm:2:10: {named_keyword}\n",
-    }
-  })
-}
-
-test "a broken or missing file is reported, and changes nothing for the others" with scenarios {
-  with_tool(() => {
-    expect run_command("groups ann broken gone bo") == CommandResult {
-      exit_code: 1,
-      stdout: run_command("groups ann bo").stdout,
-      stderr: "shapes: left out broken:2:9: expected a list of bindings, each as (NAME VALUE), "
-        + "and then a body\nshapes: left out gone: no such file or folder\n",
-    }
-
-    expect run_command("groups gone").stdout == "0 submissions in 0 groups\n"
-  })
-}
 
 test "a file that's named twice counts once" with scenarios {
   with_tool(() => {
@@ -446,18 +330,6 @@ test "blanks around a remark and after a line of code aren't printed" with scena
   })
 }
 
-test "a broken submission is reported by remarks too, and the others still get theirs"
-    with scenarios {
-  with_tool(() => {
-    write_file("notes", "ann:2:6: Is it empty?")
-    expect run_command("remarks notes ann broken bo") == CommandResult {
-      exit_code: 1,
-      stdout: run_command("remarks notes ann bo").stdout,
-      stderr: run_command("groups broken").stderr,
-    }
-  })
-}
-
 test "a remark on a file that's left out doesn't move to another with a similar name"
     with scenarios {
   with_tool(() => {
@@ -689,26 +561,6 @@ test "a name that's asked for isn't a helper, and counts once" with scenarios {
       stdout: "3 submissions in 2 groups\n\nGroup 1: 2 submissions\n  a.scm\n  d.scm\n"
         + "\nGroup 2: 1 submission\n  c.scm\n",
       stderr: "shapes: left out b.scm: there's no top-level definition of sum\n",
-    }
-  })
-}
-
-test "a file whose answer is missing or unclear is left out, with one warning" with scenarios {
-  with_tool(() => {
-    programs: List<Str> = [
-      "(define (f x) (g x))\n(define (g x) 1)\n(define (g x) 2)\n",
-      "(define (f x) x)\n(define (do x) 1)\n",
-      "(define (f x) x)\n(let (y) y)\n",
-      "(define (g) (define (f x) x) f)\n",
-      "(define (f x) x)\n",
-    ]
-    expect run_groups(programs, "--for f") == CommandResult {
-      exit_code: 1,
-      stdout: "1 submission in 1 group\n\nGroup 1: 1 submission\n  e.scm\n",
-      stderr: "shapes: left out a.scm:3:10: this name is in the answer, and is defined twice\n"
-        + "shapes: left out b.scm:2:10: {named_keyword}\n"
-        + "shapes: left out c.scm:2:7: expected a list of bindings, each as (NAME VALUE), "
-        + "and then a body\nshapes: left out d.scm: there's no top-level definition of f\n",
     }
   })
 }

@@ -39,3 +39,12 @@ pub fn listing(groups: [List<Text>]) -> Text {
 
   printed
 }
+
+// The warnings for the files or remarks that are left out, each given as PLACE: REASON.
+pub fn left_out(reports: [Text]) -> Text {
+  reports.map(report => "shapes: left out {report}\n").join("")
+}
+
+// These reasons are expected in several files.
+pub const bad_let = "expected a list of bindings, each as (NAME VALUE), and then a body"
+pub const named_keyword = "a top-level definition can't be named after a keyword"
