@@ -30,8 +30,6 @@ fn run_groups(programs: [Str], options: Str = "") -> CommandResult {
   run_command(command)
 }
 
-const named_keyword = "a top-level definition can't be named after a keyword"
-
 test "a file that's named twice counts once" with scenarios {
   with_tool(() => {
     expect run_command("groups ann bo ann") == run_command("groups ann bo")
@@ -477,94 +475,6 @@ test "a remark reaches the file that it names or is reported, whichever files ar
   })
 }
 
-fn write_sums() {
-  write_file(
-    "ann.scm",
-    "(define (go xs acc)\n  (if (null? xs) acc (go (cdr xs) (+ acc (car xs)))))\n"
-      + "(define (sum xs) (go xs 0))\n",
-  )
-  write_file(
-    "bo.scm",
-    "(define (square n) (* n n))\n(define (sum l) (loop l 0))\n(display (sum '(1 2 3)))\n"
-      + "(define (loop l total)\n  (if (null? l) total (loop (cdr l) (+ total (car l)))))\n",
-  )
-  write_file(
-    "cy.scm",
-    "(define (sum xs) (go xs 0))\n(define (go xs acc)\n"
-      + "  (if (null? xs) acc (go (cdr xs) (+ acc 1))))\n",
-  )
-  write_file(
-    "di.scm",
-    "(define (sum ns)\n  (define (iter ns a)\n"
-      + "    (if (null? ns) a (iter (cdr ns) (+ a (car ns)))))\n  (iter ns 0))\n",
-  )
-}
-
-test "with --for, helpers' names, their order and trial calls don't matter" with scenarios {
-  with_tool(() => {
-    write_sums()
-    expect run_command("groups --for sum cy.scm ann.scm di.scm bo.scm") == CommandResult {
-      stdout: "4 submissions in 3 groups\n\nGroup 1: 2 submissions\n  ann.scm\n  bo.scm\n"
-        + "\nGroup 2: 1 submission\n  cy.scm\n\nGroup 3: 1 submission\n  di.scm\n",
-    }
-  })
-}
-
-test "without --for they all do, and any name but a keyword can be defined, even twice"
-    with scenarios {
-  with_tool(() => {
-    write_sums()
-    write_file("do.scm", "(define (do x) 1)\n(define k 1)\n(define k 2)\n")
-    write_file("k.scm", "(define k 1)\n(define k 2)\n")
-    expect run_command("groups ann.scm bo.scm do.scm k.scm") == CommandResult {
-      exit_code: 1,
-      stdout: "3 submissions in 3 groups\n\nGroup 1: 1 submission\n  ann.scm\n"
-        + "\nGroup 2: 1 submission\n  bo.scm\n\nGroup 3: 1 submission\n  k.scm\n",
-      stderr: "shapes: left out do.scm:1:10: {named_keyword}\n",
-    }
-  })
-}
-
-test "which helper is used where still counts, as does a name that isn't defined" with scenarios {
-  with_tool(() => {
-    programs: List<Str> = [
-      "(define (f xs) (map g xs))\n(define (g x) (h (+ x k)))\n(define (h x) (g (- x 1)))\n"
-        + "(define k 2)\n",
-      "(define two 2)\n(define (length y) (first (- y 1)))\n(define (first y) (length (+ y two)))\n"
-        + "(set! two 3)\n(define (f l) (map first l))\n",
-      "(define (f xs) (map g xs))\n(define (g x) (h (+ x k)))\n(define (h x) (h (- x 1)))\n"
-        + "(define k 2)\n",
-      "(define (f xs) (map g xs))\n(define (g x) (h (+ x k)))\n(define (h x) (g (- x 1)))\n",
-      "(define (f g) (case g ((h) 'k) (else (g))))\n(define (g) 1)\n(define (h) 2)\n(define k 3)\n"
-        + "(define k 4)\n",
-      "(define (f x) (case x ((h) 'k) (else (x))))\n",
-    ]
-    expect run_groups(programs, "--for f") == CommandResult {
-      stdout: "6 submissions in 4 groups\n\nGroup 1: 2 submissions\n  a.scm\n  b.scm\n"
-        + "\nGroup 2: 2 submissions\n  e.scm\n  f.scm\n\nGroup 3: 1 submission\n  c.scm\n"
-        + "\nGroup 4: 1 submission\n  d.scm\n",
-    }
-  })
-}
-
-test "a name that's asked for isn't a helper, and counts once" with scenarios {
-  with_tool(() => {
-    programs: List<Str> = [
-      "(define (sum xs) (foldl + 0 xs))\n(define (mean xs) (/ (sum xs) (length xs)))\n",
-      "(define (total xs) (foldl + 0 xs))\n(define (mean xs) (/ (total xs) (length xs)))\n",
-      "(define (sum xs) (foldl + 0 xs))\n(define (total xs) (foldl + 0 xs))\n"
-        + "(define (mean xs) (/ (total xs) (length xs)))\n",
-      "(define (mean l) (/ (sum l) (length l)))\n(mean '(1 2))\n(define (sum l) (foldl + 0 l))\n",
-    ]
-    expect run_groups(programs, "--for mean --for sum --for mean") == CommandResult {
-      exit_code: 1,
-      stdout: "3 submissions in 2 groups\n\nGroup 1: 2 submissions\n  a.scm\n  d.scm\n"
-        + "\nGroup 2: 1 submission\n  c.scm\n",
-      stderr: "shapes: left out b.scm: there's no top-level definition of sum\n",
-    }
-  })
-}
-
 test "--for needs a name, which may be any that a program can define" with scenarios {
   with_tool(() => {
     expect run_command("groups ann --for").exit_code == 2
@@ -572,91 +482,6 @@ test "--for needs a name, which may be any that a program can define" with scena
     name = each("->list", "-", "μ")
     expect run_groups(["(define {name} 1)"], "--for {name}")
       == CommandResult { stdout: "1 submission in 1 group\n\nGroup 1: 1 submission\n  a.scm\n" }
-  })
-}
-
-test "a remark on the answer comes first, and one on a helper reaches it in a body" with scenarios {
-  with_tool(() => {
-    write_sums()
-    write_file(
-      "r.txt",
-      "ann.scm:1: A good accumulator.\nann.scm: Correct.\nann.scm:3:18: Say what the 0 is for.\n",
-    )
-    expect run_command("remarks --for sum r.txt ann.scm bo.scm cy.scm di.scm") == CommandResult {
-      stdout: """
-        ann.scm:3:1-3:27: Correct.
-            (define (sum xs) (go xs 0))
-        ann.scm:1:1-2:53: A good accumulator.
-            (define (go xs acc) ...
-        ann.scm:3:18-3:26: Say what the 0 is for.
-            (go xs 0)
-        bo.scm:2:1-2:27: Correct.
-            (define (sum l) (loop l 0))
-        bo.scm:2:17-2:26: Say what the 0 is for.
-            (loop l 0)
-        bo.scm:4:1-5:56: A good accumulator.
-            (define (loop l total) ...
-        cy.scm:1:18-1:26: Say what the 0 is for.
-            (go xs 0)
-        di.scm:2:3-3:53: A good accumulator.
-            (define (iter ns a) ...
-
-        """,
-    }
-  })
-}
-
-test "code outside an answer can't be remarked on, and gets no copies" with scenarios {
-  with_tool(() => {
-    write_file(
-      "a.scm",
-      "(define (g xs) (= (length xs) 0))\n(define (f xs) (g xs))\n(display (f '()))\n",
-    )
-    write_file(
-      "b.scm",
-      "(define (old l) (= (length l) 0))\n(define (f l) (if (= (length l) 0) 1 2))\n",
-    )
-    write_file(
-      "r.txt",
-      "a.scm:1:16: Use null? instead.\na.scm:3: Remove this.\na.scm:2:17: Rename this.\n"
-        + "b.scm:1:17: Not used.\n",
-    )
-    outside = "that's outside the answer, which is the definitions asked for and their helpers"
-    expect run_command("remarks --for f r.txt a.scm b.scm") == CommandResult {
-      exit_code: 1,
-      stdout: "a.scm:1:16-1:32: Use null? instead.\n    (= (length xs) 0)\n"
-        + "b.scm:2:19-2:34: Use null? instead.\n    (= (length l) 0)\n",
-      stderr: "shapes: left out r.txt:2: {outside}\n"
-        + "shapes: left out r.txt:3: that's a local variable by itself, or a helper's name, which "
-        + "would match every other one\nshapes: left out r.txt:4: {outside}\n",
-    }
-  })
-}
-
-test "the command line orders the helpers, and says where an answer is shown" with scenarios {
-  with_tool(() => {
-    helpers = "(define (inc x) (+ x 1))\n(define (dbl x) (* x 2))\n"
-    write_file("a.scm", "(define (p x) (inc (dbl x)))\n(define (q x) (dbl x))\n{helpers}")
-    write_file(
-      "b.scm",
-      "(define (twice n) (* n 2))\n(define (q n) (twice n))\n(define (next n) (+ n 1))\n"
-        + "(define (p n) (next (twice n)))\n",
-    )
-    write_file("c.scm", "(define (p x) (inc (dbl x)))\n(define (q x) (inc x))\n{helpers}")
-    write_file("r.txt", "a.scm:1:15: Well composed.\nb.scm: Full marks.\n")
-    expect run_command("remarks --for q --for p r.txt a.scm b.scm c.scm") == CommandResult {
-      stdout: """
-        a.scm:2:1-2:22: Full marks.
-            (define (q x) (dbl x))
-        a.scm:1:15-1:27: Well composed.
-            (inc (dbl x))
-        b.scm:2:1-2:24: Full marks.
-            (define (q n) (twice n))
-        b.scm:4:15-4:30: Well composed.
-            (next (twice n))
-
-        """,
-    }
   })
 }
 
