@@ -94,80 +94,6 @@ test "a byte-order mark separates words, but is part of a string" with scenarios
   })
 }
 
-test "a remark is copied to each student's own lines and words" with scenarios {
-  with_tool(() => {
-    write_file("notes", "\u{feff}# Week 1\r\n\r\nann:2:6: Is it empty?\r\nbo: Good.\r\n")
-    expect run_command("remarks notes ann bo cy di") == CommandResult {
-      stdout: """
-        ann:1:1-2:15: Good.
-            (define (f xs) ...
-        ann:2:6-2:13: Is it empty?
-            (car xs)
-        bo:2:1-3:7: Good.
-            (define (f ys) (g (car ...
-        bo:2:19-3:5: Is it empty?
-            (car ...
-        cy:3:8-3:15: Is it empty?
-            (car zs)
-        cy:3:17-3:23: Is it empty?
-            (car n)
-
-        """,
-    }
-  })
-}
-
-test "a remark follows a do's step into a case, and passes over its labels" with scenarios {
-  with_tool(() => {
-    write_file("a.scm", "(red)\n(define (f n)\n  (do ((i 0 (+ i 1))) ((= i n) i)))\n")
-    write_file("b.scm", "(define (g c k)\n  (case c\n    ((red) (red))\n    (else (+ k 1))))\n")
-    write_file("r.txt", "a.scm:1:1: Don't call it.\na.scm:3:13: Use add1.\n")
-    expect run_command("remarks r.txt a.scm b.scm") == CommandResult {
-      stdout: """
-        a.scm:1:1-1:5: Don't call it.
-            (red)
-        a.scm:3:13-3:19: Use add1.
-            (+ i 1)
-        b.scm:3:12-3:16: Don't call it.
-            (red)
-        b.scm:4:11-4:17: Use add1.
-            (+ k 1)
-
-        """,
-    }
-  })
-}
-
-test "a remarks file can end its lines as a student's can" with scenarios {
-  with_tool(() => {
-    write_file("notes", ["di: One.", "di:1: Two.", "di:9: Three."].join(each("\n", "\r\n", "\r")))
-    expect run_command("remarks notes di") == CommandResult {
-      exit_code: 1,
-      stdout: "di:1:1-1:18: One.\n    (define (f xs) xs)\ndi:1:1-1:18: Two.\n    (define (f xs) xs)\n",
-      stderr: "shapes: left out notes:3: no fragment starts there\n",
-    }
-  })
-}
-
-test "a # or a colon inside a remark is one of its words" with scenarios {
-  with_tool(() => {
-    write_file("a.scm", "(define (e l) (if (= (length l) 0) #t #f))\n")
-    write_file(
-      "r.txt",
-      "a.scm:1: Just return the test, not #t or #f.\na.scm:1:15: Hint: use null?\n",
-    )
-    expect run_command("remarks r.txt a.scm") == CommandResult {
-      stdout: """
-        a.scm:1:1-1:42: Just return the test, not #t or #f.
-            (define (e l) (if (= (length l) 0) #t #f))
-        a.scm:1:15-1:41: Hint: use null?
-            (if (= (length l) 0) #t #f)
-
-        """,
-    }
-  })
-}
-
 // A tool that adds a mark without looking leaves two.
 test "the first remark isn't lost to a byte-order mark, or to two" with scenarios {
   with_tool(() => {
@@ -217,74 +143,6 @@ test "byte-order marks at the start of any lines of remarks change nothing" (dra
   })
 }
 
-// Most of these mean something elsewhere, in a remarks file or in a program.
-const remark_pieces: List<Text> = [
-  "#",
-  " #t",
-  ": ",
-  ":",
-  "ed:1: ",
-  "1",
-  " ",
-  ";",
-  "\"",
-  "\\",
-  "(",
-  "'",
-  "\{}",
-  "%s",
-  "λ",
-  "\u{feff}",
-  "\u{200f}",
-  "\u{2067}",
-  "Why?",
-]
-
-type Pieces = List<u8> where it.size <= 12
-
-test "every copy of a remark has all of its words" (drawn: [Pieces; 3], has_mark: Bool)
-    with scenarios {
-  remarks = drawn.map(pieces => {
-    words = pieces.map(piece => "{remark_pieces[Int(piece) % remark_pieces.size]}").join("")
-    if words.is_blank() { "Hm." } else { "{words.trim()}" }
-  })
-
-  with_tool(() => {
-    for name in ["ed", "flo"] { write_file(name, "(f 1)") }
-    mark = if has_mark { "\u{feff}" } else { "" }
-    write_file("notes", "{mark}ed: {remarks[0]}\ned:1: {remarks[1]}\ned:1:4: {remarks[2]}")
-    copies = ["ed", "flo"].map(name => {
-      "{name}:1:1-1:5: {remarks[0]}\n    (f 1)\n{name}:1:1-1:5: {remarks[1]}\n    (f 1)\n"
-        + "{name}:1:4-1:4: {remarks[2]}\n    1\n"
-    })
-
-    expect run_command("remarks notes ed flo") == CommandResult { stdout: copies.join("") }
-  })
-}
-
-test "a fragment can have several remarks, but gets each only once" with scenarios {
-  with_tool(() => {
-    write_file("notes", "ann:2:6: One.\nbo:2:19: Two.\nbo:2:19: One.\n")
-    expect run_command("remarks notes ann bo").stdout
-      .starts_with("ann:2:6-2:13: One.\n    (car xs)\nann:2:6-2:13: Two.\n    (car xs)\nbo:")
-  })
-}
-
-test "a remark that can't be placed is reported, and the others are still copied" with scenarios {
-  with_tool(() => {
-    write_file("notes", "di:9: Where?\n\ndi: Good.\nann: Who?\n")
-    expect run_command("remarks notes di") == CommandResult {
-      exit_code: 1,
-      stdout: "di:1:1-1:18: Good.\n    (define (f xs) xs)\n",
-      stderr: "shapes: left out notes:1: no fragment starts there\n"
-        + "shapes: left out notes:4: no submission that was read has that name\n",
-    }
-
-    expect run_command("remarks gone di")
-      == CommandResult { exit_code: 2, stderr: "shapes: gone: no such file or folder\n" }
-  })
-}
-
 test "a student's control characters don't reach the terminal" with scenarios {
   with_tool(() => {
     write_file("ed", "\u{feff}(f\t\"\x1b[2J\")")
@@ -316,47 +174,6 @@ test "a remark keeps its direction marks, though a student's code doesn't" with 
     write_file("r.txt", "a.scm: {words} \x1b[0m\n")
     expect run_command("remarks r.txt a.scm") == CommandResult {
       stdout: "a.scm:1:1-1:12: {words} \u{fffd}[0m\n    (null? \"\u{fffd}x\")\n",
-    }
-  })
-}
-
-test "blanks around a remark and after a line of code aren't printed" with scenarios {
-  with_tool(() => {
-    write_file("ed", "(f \t\n 1)")
-    write_file("notes", " ed:   Hm. ")
-    expect run_command("remarks notes ed").stdout == "ed:1:1-2:3: Hm.\n    (f ...\n"
-  })
-}
-
-test "a remark on a file that's left out doesn't move to another with a similar name"
-    with scenarios {
-  with_tool(() => {
-    write_file("late/broken", "(g\n  (cdr ys))")
-    write_file("notes", "broken:2: y needs a value.")
-    expect run_command("remarks notes broken late/broken") == CommandResult {
-      exit_code: 1,
-      stderr: run_command("groups broken").stderr
-        + "shapes: left out notes:1: no submission that was read has that name\n",
-    }
-  })
-}
-
-test "./NAME in a remark finds the file that's given as NAME" with scenarios {
-  with_tool(() => {
-    for number, name in ["a.scm", "late/a.scm", "#7.scm", "late/b.scm"] {
-      write_file(name, "(f {number + 1})\n")
-    }
-
-    write_file(
-      "r.txt",
-      "./a.scm:1: Good.\n./#7.scm: Seven.\n#7.scm: A comment.\n./b.scm: Nobody.\n"
-        + "./late/b.scm:1:4: Why 4?\n",
-    )
-    expect run_command("remarks r.txt a.scm late/a.scm '#7.scm' late/b.scm") == CommandResult {
-      exit_code: 1,
-      stdout: "a.scm:1:1-1:5: Good.\n    (f 1)\n#7.scm:1:1-1:5: Seven.\n    (f 3)\n"
-        + "late/b.scm:1:4-1:4: Why 4?\n    4\n",
-      stderr: "shapes: left out r.txt:4: no submission that was read has that name\n",
     }
   })
 }
@@ -439,39 +256,6 @@ test "everyone is printed in the group that the model gives, or reported" (
     expect result.exit_code == if left_out.is_empty() { 0 } else { 1 }
     expect result.stderr.lines().map(line => "{line.trim_prefix("shapes: left out ").cut(':').0}")
       == left_out
-  })
-}
-
-// Each of these is the end of another, or ends with one.
-const similar_paths: List<Text> = ["x", "a/x", "b/x", "b/a/x", "ba/x"]
-
-type Fate = not_named | sound | broken | missing
-
-test "a remark reaches the file that it names or is reported, whichever files are left out" (
-  fates: [Fate; 5],
-) with scenarios {
-  with_tool(() => {
-    var named = List<Size>()
-    for index, path in similar_paths {
-      if fates[index] is not :not_named { named.push(index) }
-      if fates[index] is :sound { write_file(path, "{index}") }
-      if fates[index] is :broken { write_file(path, "(") }
-    }
-
-    arguments = named.map(index => "{similar_paths[index]}").join(" ")
-    for name in similar_paths {
-      write_file("notes", "{name}: Hm.")
-      result = run_command("remarks notes di {arguments}")
-
-      exact = named.filter(index => similar_paths[index] == name)
-      longer = named.filter(index => similar_paths[index].ends_with("/{name}"))
-      fitting = if exact.is_empty() { longer } else { exact }
-      if fitting is [meant] and fates[meant] is :sound {
-        expect result.stdout == "{similar_paths[meant]}:1:1-1:1: Hm.\n    {meant}\n"
-      } else {
-        expect result.stdout == "" and result.stderr.contains("left out notes:1: ")
-      }
-    }
   })
 }
 

@@ -1,0 +1,110 @@
+// How a remarks file is read, and which submission each of its lines is about.
+import server/scenarios { CommandResult }
+import ./tool { File, left_out, run, run_groups, run_remarks }
+
+with scenarios
+
+const no_fragment = "no fragment starts there"
+const unknown_file = "no submission that was read has that name"
+
+const di: File = ("di", "(define (f xs) xs)")
+
+test "a remarks file can end its lines as a student's can" {
+  remarks = ["di: One.", "di:1: Two.", "di:9: Three."].join(each("\n", "\r\n", "\r"))
+  expect run_remarks(remarks, [di]) == CommandResult {
+    exit_code: 1,
+    stdout: """
+      di:1:1-1:18: One.
+          (define (f xs) xs)
+      di:1:1-1:18: Two.
+          (define (f xs) xs)
+
+      """,
+    stderr: left_out(["r.txt:3: {no_fragment}"]),
+  }
+}
+
+test "a remark that can't be placed is reported, and the others are still copied" {
+  // Ann's file is there, but isn't among the submissions.
+  remarks_file: File = ("r.txt", "di:9: Where?\n\ndi: Good.\nann: Who?\n")
+  expect run("remarks r.txt di", [remarks_file, di, ("ann", "1")]) == CommandResult {
+    exit_code: 1,
+    stdout: "di:1:1-1:18: Good.\n    (define (f xs) xs)\n",
+    stderr: left_out(["r.txt:1: {no_fragment}", "r.txt:4: {unknown_file}"]),
+  }
+}
+
+test "a remarks file that's missing stops the run" {
+  expect run("remarks gone di", [di])
+    == CommandResult { exit_code: 2, stderr: "shapes: gone: no such file or folder\n" }
+}
+
+test "a remark on a file that's left out doesn't move to another with a similar name" {
+  broken: File = ("broken", "(define (f xs)\n  (let ((y)) (car xs)))")
+  result = run_remarks("broken:2: y needs a value.", [broken, ("late/broken", "(g\n  (cdr ys))")])
+  expect result == CommandResult {
+    exit_code: 1,
+    stderr: run_groups([broken]).stderr + left_out(["r.txt:1: {unknown_file}"]),
+  }
+}
+
+test "./NAME in a remark finds the file that's given as NAME" {
+  class: List<File> = [
+    ("a.scm", "(f 1)\n"),
+    ("late/a.scm", "(f 2)\n"),
+    ("#7.scm", "(f 3)\n"),
+    ("late/b.scm", "(f 4)\n"),
+  ]
+  remarks = """
+    ./a.scm:1: Good.
+    ./#7.scm: Seven.
+    #7.scm: A comment.
+    ./b.scm: Nobody.
+    ./late/b.scm:1:4: Why 4?
+
+    """
+  expect run_remarks(remarks, class) == CommandResult {
+    exit_code: 1,
+    stdout: """
+      a.scm:1:1-1:5: Good.
+          (f 1)
+      #7.scm:1:1-1:5: Seven.
+          (f 3)
+      late/b.scm:1:4-1:4: Why 4?
+          4
+
+      """,
+    stderr: left_out(["r.txt:4: {unknown_file}"]),
+  }
+}
+
+// Each of these is the end of another, or ends with one.
+const similar_paths: List<Text> = ["x", "a/x", "b/x", "b/a/x", "ba/x"]
+
+type Fate = not_named | sound | broken | missing
+
+test "a remark reaches the file that it names or is reported, whichever files are left out" (
+  fates: [Fate; 5],
+) {
+  var files: List<File> = [di], named = List<Size>()
+  for index, path in similar_paths {
+    if fates[index] is not :not_named { named.push(index) }
+    if fates[index] is :sound { files.push((path, "{index}")) }
+    if fates[index] is :broken { files.push((path, "(")) }
+  }
+
+  arguments = named.map(index => "{similar_paths[index]}").join(" ")
+  for name in similar_paths {
+    remarks_file: File = ("r.txt", "{name}: Hm.")
+    result = run("remarks r.txt di {arguments}", files + [remarks_file])
+
+    exact = named.filter(index => similar_paths[index] == name)
+    longer = named.filter(index => similar_paths[index].ends_with("/{name}"))
+    fitting = if exact.is_empty() { longer } else { exact }
+    if fitting is [meant] and fates[meant] is :sound {
+      expect result.stdout == "{similar_paths[meant]}:1:1-1:1: Hm.\n    {meant}\n"
+    } else {
+      expect result.stdout == "" and result.stderr.contains("left out r.txt:1: ")
+    }
+  }
+}
