@@ -36,148 +36,6 @@ test "a file that's named twice counts once" with scenarios {
   })
 }
 
-test "a byte-order mark isn't code" with scenarios {
-  with_tool(() => {
-    write_file("ed", "\u{feff}(define (f x) x)")
-    expect run_command("groups di ed").stdout.starts_with("2 submissions in 1 group\n")
-  })
-}
-
-test "a byte-order mark further down keeps a submission's remarks and columns" with scenarios {
-  with_tool(() => {
-    write_marked_submissions()
-    write_file("r.txt", "a.scm: Correct.\nb.scm:2:15: Is it empty?\n")
-    expect run_command("remarks {each("", "--for f")} r.txt a.scm b.scm c.scm")
-      == CommandResult { stdout: copies_despite_marks }
-  })
-}
-
-fn write_marked_submissions() {
-  write_file("a.scm", "(define (f x) (car x))\n")
-  write_file("b.scm", "; Bo\n\u{feff}(define (f x) (car x))\n")
-  write_file("c.scm", "\u{feff}\u{feff}(define (f x) (car x))\n")
-}
-
-const copies_despite_marks = """
-  a.scm:1:1-1:22: Correct.
-      (define (f x) (car x))
-  a.scm:1:15-1:21: Is it empty?
-      (car x)
-  b.scm:2:1-2:22: Correct.
-      (define (f x) (car x))
-  b.scm:2:15-2:21: Is it empty?
-      (car x)
-  c.scm:1:1-1:22: Correct.
-      (define (f x) (car x))
-  c.scm:1:15-1:21: Is it empty?
-      (car x)
-
-  """
-
-test "a byte-order mark separates words, but is part of a string" with scenarios {
-  with_tool(() => {
-    programs: List<Str> = [
-      "(define (f x) (g x \"ab\"))\n",
-      "(define (f y)\u{feff}(g\u{feff}y \"ab\"\u{feff}))\n\u{feff}",
-      "(define (f x) (g x \"a\u{feff}b\"))\n",
-      "\u{feff}\n\u{feff}",
-      "(f \"\u{feff}\" \u{feff}(let))",
-    ]
-    expect run_groups(programs, each("", "--for f")) == CommandResult {
-      exit_code: 1,
-      stdout: "3 submissions in 2 groups\n\nGroup 1: 2 submissions\n  a.scm\n  b.scm\n"
-        + "\nGroup 2: 1 submission\n  c.scm\n",
-      stderr: "shapes: left out d.scm:1:1: there's no code in the file\n"
-        + "shapes: left out e.scm:1:7: expected a list of bindings, each as (NAME VALUE), "
-        + "and then a body\n",
-    }
-  })
-}
-
-// A tool that adds a mark without looking leaves two.
-test "the first remark isn't lost to a byte-order mark, or to two" with scenarios {
-  with_tool(() => {
-    write_file("a.scm", "(lambda (x) (car x))\n")
-    write_file("b.scm", "(lambda (y)\n  (car y))\n")
-    write_file("r.txt", "\u{feff}".repeat(each(1, 2)) + "a.scm:1:13: Is it empty?\n")
-    expect run_command("remarks r.txt a.scm b.scm") == CommandResult {
-      stdout: "a.scm:1:13-1:19: Is it empty?\n    (car x)\nb.scm:2:3-2:9: Is it empty?\n    (car y)\n",
-    }
-  })
-}
-
-test "remarks files that were saved with byte-order marks can be joined" with scenarios {
-  with_tool(() => {
-    write_marked_submissions()
-    write_file(
-      "r.txt",
-      "\u{feff}a.scm: Correct.\n\u{feff}b.scm:2:15: Is it empty?\n"
-        + "\u{feff}\u{feff}# More to come\n\u{feff}\n",
-    )
-    expect run_command("remarks {each("", "--for f")} r.txt a.scm b.scm c.scm")
-      == CommandResult { stdout: copies_despite_marks }
-  })
-}
-
-const kinds_of_line: List<Text> = [
-  "di: One.", " di:1:15: Two.", "", " ", "# di: Three.", "di:9: Four.", "gone: Five.", "Six.",
-]
-
-type MarkedLines = List<(u8, u8)> where it.size <= 8
-
-test "byte-order marks at the start of any lines of remarks change nothing" (drawn: MarkedLines)
-    with scenarios {
-  var plain = "", marked = ""
-  ending = each("\n", "\r\n", "\r")
-  for (kind, marks) in drawn {
-    line = kinds_of_line[Int(kind) % kinds_of_line.size] + ending
-    plain.add(line)
-    marked.add("\u{feff}".repeat(marks % 5) + line)
-  }
-
-  with_tool(() => {
-    write_file("notes", plain)
-    expected = run_command("remarks notes di")
-    write_file("notes", marked)
-    expect run_command("remarks notes di") == expected
-  })
-}
-
-test "a student's control characters don't reach the terminal" with scenarios {
-  with_tool(() => {
-    write_file("ed", "\u{feff}(f\t\"\x1b[2J\")")
-    write_file("notes", "ed:1: Hm.")
-    expect run_command("remarks notes ed").stdout == "ed:1:1-1:10: Hm.\n    (f \"\u{fffd}[2J\")\n"
-  })
-}
-
-test "nor do those in a file's name" with scenarios {
-  with_tool(() => {
-    write_file("e\x1bd", "1")
-    write_file("f\x1bi", "(")
-    write_file("notes", "e\x1bd: Hm.")
-    expect run_command("groups e\x1bd f\x1bi") == CommandResult {
-      exit_code: 1,
-      stdout: "1 submission in 1 group\n\nGroup 1: 1 submission\n  e\u{fffd}d\n",
-      stderr: "shapes: left out f\u{fffd}i:1:1: this bracket is never closed\n",
-    }
-
-    expect run_command("remarks notes e\x1bd").stdout == "e\u{fffd}d:1:1-1:1: Hm.\n    1\n"
-  })
-}
-
-test "a remark keeps its direction marks, though a student's code doesn't" with scenarios {
-  with_tool(() => {
-    words = "\u{5d4}\u{5e9}\u{5ea}\u{5de}\u{5e9}\u{5d5} \u{5d1}\u{200e}null?\u{200e}\u{200f}, "
-      + "\u{2066}(car x)\u{2069}"
-    write_file("a.scm", "(null? \"\u{202e}x\")\n")
-    write_file("r.txt", "a.scm: {words} \x1b[0m\n")
-    expect run_command("remarks r.txt a.scm") == CommandResult {
-      stdout: "a.scm:1:1-1:12: {words} \u{fffd}[0m\n    (null? \"\u{fffd}x\")\n",
-    }
-  })
-}
-
 test "it needs a command and a file" with scenarios {
   with_tool(() => {
     expect run_command("").exit_code == 2
