@@ -1,6 +1,6 @@
 // A submission that can't be read gets a warning, and changes nothing for the others.
 import server/scenarios { CommandResult }
-import ./tool { File, bad_let, left_out, listing, named_keyword, run, run_groups, run_remarks }
+import ./tool { File, bad_let, left_out, listing, named_keyword, run_groups, run_remarks, run_tool }
 
 with scenarios
 
@@ -16,13 +16,13 @@ const bo: File = ("bo", "; mine\r\n(define (f ys) (g (car\r\n  ys)))")
 const broken: File = ("broken", "(define (f xs)\n  (let ((y)) (car xs)))")
 
 test "a broken or missing file is reported, and changes nothing for the others" {
-  expect run("groups ann broken gone bo", [ann, broken, bo]) == CommandResult {
+  expect run_tool("groups ann broken gone bo", [ann, broken, bo]) == CommandResult {
     exit_code: 1,
     stdout: run_groups([ann, bo]).stdout,
     stderr: left_out(["broken:2:9: {bad_let}", "gone: no such file or folder"]),
   }
 
-  expect run("groups gone").stdout == "0 submissions in 0 groups\n"
+  expect run_tool("groups gone").stdout == "0 submissions in 0 groups\n"
 }
 
 test "remarks reports a broken submission as groups does, and the others still get theirs" {

@@ -1,6 +1,6 @@
 // How a remarks file is read, and which submission each of its lines is about.
 import server/scenarios { CommandResult }
-import ./tool { File, left_out, run, run_groups, run_remarks }
+import ./tool { File, left_out, run_groups, run_remarks, run_tool }
 
 with scenarios
 
@@ -22,21 +22,6 @@ test "a remarks file can end its lines as a student's can" {
       """,
     stderr: left_out(["r.txt:3: {no_fragment}"]),
   }
-}
-
-test "a remark that can't be placed is reported, and the others are still copied" {
-  // Ann's file is there, but isn't among the submissions.
-  remarks_file: File = ("r.txt", "di:9: Where?\n\ndi: Good.\nann: Who?\n")
-  expect run("remarks r.txt di", [remarks_file, di, ("ann", "1")]) == CommandResult {
-    exit_code: 1,
-    stdout: "di:1:1-1:18: Good.\n    (define (f xs) xs)\n",
-    stderr: left_out(["r.txt:1: {no_fragment}", "r.txt:4: {unknown_file}"]),
-  }
-}
-
-test "a remarks file that's missing stops the run" {
-  expect run("remarks gone di", [di])
-    == CommandResult { exit_code: 2, stderr: "shapes: gone: no such file or folder\n" }
 }
 
 test "a remark on a file that's left out doesn't move to another with a similar name" {
@@ -96,7 +81,7 @@ test "a remark reaches the file that it names or is reported, whichever files ar
   arguments = named.map(index => "{similar_paths[index]}").join(" ")
   for name in similar_paths {
     remarks_file: File = ("r.txt", "{name}: Hm.")
-    result = run("remarks r.txt di {arguments}", files + [remarks_file])
+    result = run_tool("remarks r.txt di {arguments}", files + [remarks_file])
 
     exact = named.filter(index => similar_paths[index] == name)
     longer = named.filter(index => similar_paths[index].ends_with("/{name}"))

@@ -6,7 +6,7 @@ import /src/main
 pub type File = (Text, Text)
 
 // Runs one command on a new machine that has just these files.
-pub fn run(arguments: Str, files: [File] = []) -> CommandResult {
+pub fn run_tool(arguments: Str, files: [File] = []) -> CommandResult {
   var result = CommandResult {}
   on_disk = files.map(file => (file.0[..], file.1.bytes))
   scenarios.run(main.main, autostart: false, files: on_disk, () => {
@@ -17,13 +17,13 @@ pub fn run(arguments: Str, files: [File] = []) -> CommandResult {
 }
 
 pub fn run_groups(submissions: [File], options: Str = "") -> CommandResult {
-  run("groups {options} {quoted_names(submissions)}", submissions)
+  run_tool("groups {options} {quoted_names(submissions)}", submissions)
 }
 
 // The remarks are written to the file r.txt.
 pub fn run_remarks(remarks: Str, submissions: [File], options: Str = "") -> CommandResult {
   remarks_file: File = ("r.txt", remarks)
-  run("remarks {options} r.txt {quoted_names(submissions)}", submissions + [remarks_file])
+  run_tool("remarks {options} r.txt {quoted_names(submissions)}", submissions + [remarks_file])
 }
 
 fn quoted_names(files: [File]) -> Text { files.map(file => "'{file.0}'").join(" ") }
