@@ -1,6 +1,6 @@
 // Where a remark is copied to, and what each copy says.
 import server/scenarios { CommandResult }
-import ./tool { File, run_remarks }
+import ./tool { File, left_out, run_remarks }
 
 with scenarios
 
@@ -66,6 +66,60 @@ test "a fragment can have several remarks, but gets each only once" {
           (car ...
       bo:2:19-3:5: Two.
           (car ...
+
+      """,
+  }
+}
+
+test "a remark reaches locals that are bound in the same order, but can't be about just one" {
+  class: List<File> = [
+    ("a.scm", "(define (f a b) (- a b))\n"),
+    ("b.scm", "(define (g x y z) (list (- y x) (- x z) (- x x)))\n"),
+  ]
+  remarks = """
+    a.scm:1:17: One.
+    b.scm:1:33: Two.
+    b.scm:1:33: One.
+    a.scm:1:20: Rename it.
+    a.scm:1:17 Three.
+
+    """
+  expect run_remarks(remarks, class) == CommandResult {
+    exit_code: 1,
+    stdout: """
+      a.scm:1:17-1:23: One.
+          (- a b)
+      a.scm:1:17-1:23: Two.
+          (- a b)
+      b.scm:1:33-1:39: One.
+          (- x z)
+      b.scm:1:33-1:39: Two.
+          (- x z)
+
+      """,
+    stderr: left_out([
+      "r.txt:4: that's a local variable by itself, which would match every other one",
+      "r.txt:5: expected FILE:LINE:COLUMN: REMARK, FILE:LINE: REMARK or FILE: REMARK",
+    ]),
+  }
+}
+
+test "a call, a clause and a quotation that look alike each get just their own remarks" {
+  class: List<File> = [
+    ("a.scm", "(lambda (g) (g 0))\n"),
+    ("b.scm", "(lambda (h)\n  (let ((k 0))\n    (cond (h 0) (else (list '(h 0) (k 0))))))\n"),
+  ]
+  remarks = "a.scm:1:13: A call.\nb.scm:3:11: A clause.\nb.scm:3:29: A quotation.\n"
+  expect run_remarks(remarks, class) == CommandResult {
+    stdout: """
+      a.scm:1:13-1:17: A call.
+          (g 0)
+      b.scm:3:11-3:15: A clause.
+          (h 0)
+      b.scm:3:29-3:34: A quotation.
+          '(h 0)
+      b.scm:3:36-3:40: A call.
+          (k 0)
 
       """,
   }

@@ -1,6 +1,6 @@
 // Which programs share a group, and how the groups are listed.
 import server/scenarios { CommandResult }
-import ./tool { listing, run_groups }
+import ./tool { left_out, listing, run_groups }
 
 with scenarios
 
@@ -60,4 +60,22 @@ test "λ is lambda, and letrec* binds as letrec does but is another word" {
     ("f", "(letrec ((a (g b)) (b 1)) a)\n"),
   ])
   expect result == CommandResult { stdout: listing([["a", "b", "c"], ["d", "e"], ["f"]]) }
+}
+
+test "each kind of let has its own scope, and only let* may repeat a name" {
+  result = run_groups([
+    ("a", "(define (f x) (let ((x 1) (y x)) y))\n"),
+    ("b", "(define (f p) (let ((q 1) (r p)) r))\n"),
+    ("c", "(define (f x) (let* ((x 1) (x x)) x))\n"),
+    ("d", "(define (f p) (let* ((q 1) (r q)) r))\n"),
+    ("e", "(define (f x) (let go ((go x)) go))\n"),
+    ("f", "(define (f p) (let loop ((n p)) n))\n"),
+    ("g", "(define (f p) (let loop ((n p)) loop))\n"),
+    ("h", "(define (f x) (let ((y 1) (y 2)) y))\n"),
+  ])
+  expect result == CommandResult {
+    exit_code: 1,
+    stdout: listing([["a", "b"], ["c", "d"], ["e", "f"], ["g"]]),
+    stderr: left_out(["h:1:28: this name is bound twice in one place"]),
+  }
 }

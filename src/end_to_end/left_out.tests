@@ -145,3 +145,22 @@ test "with --for, a file whose answer is missing or unclear is left out, with on
     ]),
   }
 }
+
+test "with --for, only a local can be named else, and a forbidden name is reported first" {
+  class: List<File> = [
+    ("a", "(define else #t)\n(define (f x) (cond (x 1) (else 2)))\n"),
+    ("b", "(define (f x) (let (y) y))\n(define (case x) x)\n"),
+    ("c", "(define (f x) (cond (x (define y 1) y)))\n"),
+    ("d", "(define (f x) (define else x) (cond (else 2)))\n"),
+    ("e", "(define (f y) (define z y) (cond (z 2)))\n"),
+  ]
+  expect run_groups(class, "--for f") == CommandResult {
+    exit_code: 1,
+    stdout: listing([["d", "e"]]),
+    stderr: left_out([
+      "a:1:9: with --for, a top-level definition can't be named else",
+      "b:2:10: {named_keyword}",
+      "c:1:24: a define has to be at the top level, or directly in a body",
+    ]),
+  }
+}

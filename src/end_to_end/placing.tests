@@ -93,3 +93,60 @@ test "a remark reaches the file that it names or is reported, whichever files ar
     }
   }
 }
+
+test "lines and columns are counted through mixed line endings, tabs and wide characters" {
+  class: List<File> = [
+    ("a.scm", "(define (f xs)\n  (car xs))\n"),
+    ("b.scm", "; é\r\n(define (g λx)\r\t(list \"€😀\" (car\r\n λx)))"),
+  ]
+  remarks = "# Week 3\ra.scm:2: Is it empty?\r\n\rb.scm:9: Nothing here.\nb.scm:3:8: Why these?"
+  expect run_remarks(remarks, class) == CommandResult {
+    exit_code: 1,
+    stdout: """
+      a.scm:2:3-2:10: Is it empty?
+          (car xs)
+      b.scm:3:8-3:11: Why these?
+          "€😀"
+      b.scm:3:13-4:4: Is it empty?
+          (car ...
+
+      """,
+    stderr: left_out(["r.txt:4: {no_fragment}"]),
+  }
+}
+
+test "a shortened name has to fit whole folders of just one file, counting those left out" {
+  ann: File = ("in/ann/sum.scm", "(f 1)\n")
+  class: List<File> = [
+    ann,
+    ("in/joann/sum.scm", "(f 2)\n"),
+    ("in/bo/len.scm", "(f 3)\n"),
+    ("in/cy/len.scm", "(f 4\n"),
+    ann,
+  ]
+  remarks = """
+    ann/sum.scm: For Ann.
+    sum.scm: For whom?
+    len.scm: Bo or Cy?
+    bo/len.scm:1:4: For Bo.
+    nn/sum.scm: Nobody.
+
+    """
+  ambiguous = "several submissions have that name, so give more of its path"
+  expect run_remarks(remarks, class) == CommandResult {
+    exit_code: 1,
+    stdout: """
+      in/ann/sum.scm:1:1-1:5: For Ann.
+          (f 1)
+      in/bo/len.scm:1:4-1:4: For Bo.
+          3
+
+      """,
+    stderr: left_out([
+      "in/cy/len.scm:1:1: this bracket is never closed",
+      "r.txt:2: {ambiguous}",
+      "r.txt:3: {ambiguous}",
+      "r.txt:5: {unknown_file}",
+    ]),
+  }
+}

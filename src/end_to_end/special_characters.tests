@@ -110,6 +110,17 @@ test "control characters in a file's name don't reach the terminal" {
   expect run_remarks("e\x1bd: Hm.", [sound]).stdout == "e\u{fffd}d:1:1-1:1: Hm.\n    1\n"
 }
 
+test "in code and in a remark, a tab is printed as a space and other controls are replaced" {
+  submission: File = ("a.scm", "(f\t\"\x1b[2J\u{2028}\" \t\n 1)\n")
+  expect run_remarks(" a.scm:   Tab\there, bell\x07 there. \n", [submission]) == CommandResult {
+    stdout: """
+      a.scm:1:1-2:3: Tab here, bell\u{fffd} there.
+          (f "\u{fffd}[2J\u{fffd}" ...
+
+      """,
+  }
+}
+
 test "a remark keeps its direction marks, though a student's code doesn't" {
   words = "\u{5d4}\u{5e9}\u{5ea}\u{5de}\u{5e9}\u{5d5} \u{5d1}\u{200e}null?\u{200e}\u{200f}, "
     + "\u{2066}(car x)\u{2069}"
