@@ -6,6 +6,7 @@ import system
 import ./answer
 import ./classroom { Classroom, Submission }
 import ./remarks { Remarks }
+import ./remarks_file
 import ./report
 import ./syntax
 
@@ -99,7 +100,7 @@ fn print_groups(files: [cli.File], asked: [Text]) -> u8 {
   exit_code
 }
 
-fn print_remarks(remarks_file: cli.File, files: [cli.File], asked: [Text]) -> u8 {
+fn print_remarks(source: cli.File, files: [cli.File], asked: [Text]) -> u8 {
   // Everyone who was read gets their feedback.
   claim before print_feedback(submissions, _) {
     last read_submissions(given, names) returned outcome
@@ -113,17 +114,16 @@ fn print_remarks(remarks_file: cli.File, files: [cli.File], asked: [Text]) -> u8
   // A remark that's refused is never passed over with exit code 0.
   claim if succeeds and Remarks.add_line failed _ { result == some_left_out }
 
-  written = io.read_text(remarks_file.path()) catch error {
+  written = io.read_text(source.path()) catch error {
     warn(error.unquoted())
     return could_not_start
   }
 
   (class, reading_code) = read_submissions(files, asked)
   var attached = Remarks.new(), exit_code = reading_code
-  with_lf_endings = written.replace("\r\n", "\n").replace("\r", "\n")
-  for index, line in with_lf_endings.lines() {
+  for index, line in remarks_file.split_lines(written) {
     attached.add_line(class, line) catch problem {
-      warn("left out {remarks_file.text()}:{index + 1}: {problem.message}")
+      warn("left out {source.text()}:{index + 1}: {problem.message}")
       exit_code = some_left_out
     }
   }
@@ -145,7 +145,7 @@ fn print_feedback(submissions: [Submission], attached: Remarks) {
 fn run(command: Command) -> u8 {
   match command {
     :groups(files, exercise) => print_groups(files, exercise.asked())
-    :remarks(remarks_file, files, exercise) => print_remarks(remarks_file, files, exercise.asked())
+    :remarks(source, files, exercise) => print_remarks(source, files, exercise.asked())
   }
 }
 

@@ -1,7 +1,8 @@
 // An instructor's remarks. Each is written about one place in one submission, and is kept under the
 // shape of the fragment that's there.
 import ./classroom { Classroom, Submission }
-import ./position { Position, byte_order_mark, columns, line_at, line_start }
+import ./position { Position, columns, line_at, line_start }
+import ./remarks_file { Place }
 import ./shape_table { Shape }
 import ./shapes { Fragment }
 
@@ -21,62 +22,26 @@ pub fn Remarks.new() -> Remarks { Remarks { by_shape: Map() } }
 
 // Takes one line of a remarks file.
 pub fn Remarks.add_line(edit self, class: Classroom, line: Str) {
-  spec written = past_marks(line.bytes).trim()
+  spec meant = remarks_file.read_line(line)
 
-  // A line is passed over just if it's blank or starts with #. Any other is attached or refused.
-  claim if written.get(0) is none | some('#') {
+  // A line that isn't skipped is attached or refused.
+  claim if meant is :skipped {
     succeeds and identical(self, old self)
   } else {
     fails or Remarks.attach returned _
   }
 
-  // The file's name is what the line starts with.
-  claim before submission_named(_, name) { written.starts_with(name.bytes) }
-
-  // What's attached is all that follows the location.
-  claim before Remarks.attach(_, _, _, _, words) { are_words_of(written, words.bytes) }
-
-  entry = without_leading_marks(line).trim()
-  if entry.is_empty() or entry.starts_with("#") { return }
-  (location, some(remark)) = entry.cut_text(": ") else fail Problem.malformed
-
-  (file, place) = parse_location(location)
-  @attach(class, submission_named(class, file), place, remark.trim())
-}
-
-// Files that are joined together can have byte-order marks on any line.
-fn without_leading_marks(line: Str) -> Str {
-  claim result.bytes == past_marks(line.bytes)
-
-  var rest = line
-  while rest.strip_prefix(byte_order_mark) is some(shorter) {
-    invariant past_marks(rest.bytes) == past_marks(line.bytes)
-
-    rest = shorter
+  // The file, the place and the words are the line's own.
+  claim before submission_named(_, name) { meant is :remark(file, _, _) and name == file }
+  claim before Remarks.attach(_, _, _, at, remark) {
+    meant is :remark(_, place, words) and at == place and remark == words
   }
 
-  rest
-}
-
-// Byte-order marks at the start of a line aren't part of it.
-spec fn past_marks(line: [u8]) -> [u8] {
-  decreases line.size
-
-  if line.starts_with([0xef, 0xbb, 0xbf]) { past_marks(line[3..]) } else { line }
-}
-
-// These are all the words after the first colon and space, with only the blanks around them
-// dropped.
-spec fn are_words_of(entry: [u8], words: [u8]) -> Bool {
-  any at in 0..entry.size - 1 {
-    ends_location(entry, at)
-      and (every earlier in 0..at { not ends_location(entry, earlier) })
-      and words == entry[at + 2..].trim()
+  match remarks_file.read_line(line) {
+    :skipped => {}
+    :malformed => fail Problem.malformed
+    :remark(file, place, words) => @attach(class, submission_named(class, file), place, words)
   }
-}
-
-spec fn ends_location(entry: [u8], at: Int) -> Bool {
-  entry.get(at) == ':' and entry.get(at + 1) == ' '
 }
 
 fn Remarks.attach(edit self, class: Classroom, submission: Submission, place: Place, remark: Str) {
@@ -114,19 +79,6 @@ fn Remarks.attach(edit self, class: Classroom, submission: Submission, place: Pl
 
 spec fn with_remark(earlier: [Text], remark: Str) -> [Text] {
   if earlier.has(remark) { earlier } else { earlier + [remark] }
-}
-
-type Place = whole_file | line(Int) | exact(line: Int, column: Int)
-
-fn parse_location(location: Str) -> (Str, Place) {
-  (before_last, last) = cut_number(location) else return (location, :whole_file)
-  (file, line) = cut_number(before_last) else return (before_last, :line(last))
-  (file, :exact(line, last))
-}
-
-fn cut_number(text: Str) -> (Str, Int)? {
-  (before, digits) = text.cut_last(':')
-  (before, try (try digits).parse_digits(10))
 }
 
 // A name may add ./ in front, or leave out leading folders as long as only one file fits it.
