@@ -1,22 +1,14 @@
 // An instructor's remarks. Each is written about one place in one submission, and is kept under the
 // shape of the fragment that's there.
 import ./classroom { Classroom, Submission }
+import ./file_names { submission_named }
 import ./position { Position, columns, line_at, line_start }
+import ./problems { Problem }
 import ./remarks_file { Place }
 import ./shape_table { Shape }
 import ./shapes { Fragment }
 
 pub type Remarks { pub readonly by_shape: Map<Shape, List<Text>> }
-
-pub table Problem | message: Str {
-  malformed       | "expected FILE:LINE:COLUMN: REMARK, FILE:LINE: REMARK or FILE: REMARK"
-  unknown_file    | "no submission that was read has that name"
-  ambiguous_file  | "several submissions have that name, so give more of its path"
-  no_fragment     | "no fragment starts there"
-  lone_variable   | "that's a local variable by itself, which would match every other one"
-  lone_name       | "that's a local variable by itself, or a helper's name, which would match every other one"
-  outside_answer  | "that's outside the answer, which is the definitions asked for and their helpers"
-}
 
 pub fn Remarks.new() -> Remarks { Remarks { by_shape: Map() } }
 
@@ -79,57 +71,6 @@ fn Remarks.attach(edit self, class: Classroom, submission: Submission, place: Pl
 
 spec fn with_remark(earlier: [Text], remark: Str) -> [Text] {
   if earlier.has(remark) { earlier } else { earlier + [remark] }
-}
-
-// A name may add ./ in front, or leave out leading folders as long as only one file fits it.
-fn submission_named(class: Classroom, name: Str) -> read Submission {
-  spec meant = if is_given(class, name) { name } else { name.trim_prefix("./") }
-
-  // A file that's given by that name is always found if it was read, and no other is in its place.
-  claim if is_given(class, meant) {
-    if was_read(class, meant) { succeeds and result.name == meant } else { fails }
-  }
-
-  // Otherwise it's never a guess: no other file could be meant, not even one that was left out.
-  claim if succeeds and not is_given(class, meant) {
-    fits(result.name, name)
-      and (every other in class.submissions { other == result or not fits(other.name, name) })
-      and every other in class.left_out { not fits(other, name) }
-  }
-
-  submissions = class.submissions
-  if find_given(class, name) is some(index) { return submissions[index] }
-  if name.strip_prefix("./") is some(bare) and find_given(class, bare) is some(index) {
-    return submissions[index]
-  }
-
-  ending = "/{name}"
-  index = submissions.find_where(one => one.name.ends_with(ending)) else fail Problem.unknown_file
-  if submissions[index + 1..].any(one => one.name.ends_with(ending))
-      or class.left_out.any(other => other.ends_with(ending)) {
-    fail Problem.ambiguous_file
-  }
-
-  submissions[index]
-}
-
-// Looks for the file that's given as exactly this name, and fails if it was left out.
-fn find_given(class: Classroom, name: Str) -> Int? {
-  found = class.submissions.find_where(one => one.name == name)
-  if found is none and class.left_out.has(name) { fail Problem.unknown_file }
-  found
-}
-
-spec fn was_read(class: Classroom, name: Str) -> Bool {
-  any one in class.submissions { one.name == name }
-}
-
-spec fn is_given(class: Classroom, name: Str) -> Bool {
-  was_read(class, name) or class.left_out.has(name)
-}
-
-spec fn fits(path: Str, name: Str) -> Bool {
-  path == name or path.bytes.ends_with("/".bytes + name.bytes)
 }
 
 fn fragment_at(submission: Submission, place: Place) -> Fragment? {

@@ -28,43 +28,6 @@ test "a remark is about a whole file, the first fragment on a line, or an exact 
   expect copies(class, "a:2:9: why?") == ["a:2:9-2:9", "b:1:10-1:10"]
 }
 
-test "a file's name may leave out folders, unless that fits several" {
-  class = class_of([("in/ann/x", "1"), ("in/joann/x", "2"), ("in/y", "3"), ("y", "4")])
-  expect copies(class, "ann/x: ok") == ["in/ann/x:1:1-1:1"]
-  expect copies(class, "y: ok") == ["y:1:1-1:1"]
-  expect copies(class, "x: ok") fails Problem.ambiguous_file
-  expect copies(class, "nn/x: ok") fails Problem.unknown_file
-}
-
-// Each name, with the files that it could mean. The first list that has any of them decides.
-const meanings: List<(Text, List<List<Text>>)> = [
-  ("x", [["x"], ["./x", "././x", "../x", "a/x", "a/./x"]]),
-  ("./x", [["./x"], ["x"], ["././x", "a/./x"]]),
-  ("././x", [["././x"], ["./x"]]),
-  ("../x", [["../x"]]),
-  ("./a/x", [["a/x"]]),
-]
-
-test "a name with or without ./ finds the file that it means, whichever are read or left out" {
-  var class = Classroom.new(), given = List<Text>()
-  for number, path in ["x", "./x", "././x", "../x", "a/x", "a/./x"] {
-    if each(false, true) { continue }
-    given.push(path)
-    if each(false, true) { class.add(path, "{number}") } else { class.leave_out(path) }
-  }
-
-  for (name, choices) in meanings {
-    fitting = choices.map(paths => paths.filter(path => given.has(path)))
-    found = copies(class, "{name}: ok") catch :unknown_file | :ambiguous_file { [] }
-    if fitting.first_where(paths => not paths.is_empty()) is some([meant])
-        and not class.left_out.has(meant) {
-      expect found == ["{meant}:1:1-1:1"]
-    } else {
-      expect found == []
-    }
-  }
-}
-
 test "a remark that can't be placed is refused, and not moved to something nearby" {
   class = class_of([("a", "(lambda (x)\n\n  (car x))")])
   for line in ["a", "a:1:", "a:1: ", "a:1 why?"] {
