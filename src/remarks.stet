@@ -104,55 +104,3 @@ spec fn starts_at(text: [u8], fragment: Fragment, place: Place) -> Bool {
     :exact(line, column) => line == line_at(text, fragment.start) and column == columns_before + 1
   }
 }
-
-// A fragment that has remarks. `end` is just past its last character.
-pub data Occurrence { shape: Shape, start: Position, end: Position }
-
-pub fn Remarks.occurrences_in(self, submission: Submission) -> List<Occurrence> {
-  // No fragment with a remark is missed.
-  claim every fragment in submission.fragments {
-    if @by_shape.has(fragment.shape) {
-      any found in result { is_at(found, fragment) }
-    }
-  }
-
-  // Nothing else is found.
-  claim every found in result {
-    @by_shape.has(found.shape) and any fragment in submission.fragments { is_at(found, fragment) }
-  }
-
-  // Each is found once, in order.
-  claim result.size == @marked(submission.fragments).size
-  claim every at, fragment in @marked(submission.fragments) { is_at(result[at], fragment) }
-
-  // The lines and columns are those of this student's own text.
-  claim every found in result {
-    found.start.is_in(submission.text) and found.end.is_in(submission.text)
-  }
-
-  var occurrences = List<Occurrence>(), start = Position {}
-  for done, fragment in submission.fragments {
-    invariant start.is_in(submission.text)
-    invariant occurrences.size == @marked(submission.fragments[..done]).size
-
-    if not @by_shape.has(fragment.shape) { continue }
-
-    // An answer comes first, even if it's shown further down than the next fragment.
-    if fragment.start < start.offset { start = Position {} }
-    start = start.moved_to(submission.text, fragment.start)
-    end = start.moved_to(submission.text, fragment.end)
-    occurrences.push(Occurrence { shape: fragment.shape, start, end })
-  }
-
-  occurrences
-}
-
-spec fn is_at(found: Occurrence, fragment: Fragment) -> Bool {
-  found.shape == fragment.shape
-    and found.start.offset == fragment.start
-    and found.end.offset == fragment.end
-}
-
-pub spec fn Remarks.marked(self, fragments: [Fragment]) -> [Fragment] {
-  fragments.filter(fragment => @by_shape.has(fragment.shape))
-}

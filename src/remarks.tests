@@ -1,4 +1,5 @@
 import ./model
+import ./occurrences { occurrences_in }
 
 fn class_of(files: [(Str, Str)], asked: [Text] = []) -> Classroom {
   var class = Classroom.new(asked)
@@ -11,7 +12,7 @@ fn copies(class: Classroom, line: Str) -> List<Text> {
   var remarks = Remarks.new(), places = List<Text>()
   remarks.add_line(class, line)
   for submission in class.submissions {
-    for found in remarks.occurrences_in(submission) {
+    for found in occurrences_in(submission, remarks) {
       start = "{found.start.line}:{found.start.column}"
       places.push("{submission.name}:{start}-{found.end.line}:{found.end.column - 1}")
     }

@@ -3,8 +3,9 @@
 import printf { replace_control_chars }
 import ./answer { NotDefined }
 import ./classroom { Classroom, Submission }
+import ./occurrences { Occurrence, occurrences_in, with_remarks }
 import ./position { Position, columns, line_at, line_start }
-import ./remarks { Occurrence, Remarks }
+import ./remarks { Remarks }
 import ./shapes { Fragment }
 import ./syntax { SyntaxError }
 
@@ -52,12 +53,12 @@ fn count_submissions(count: Int) -> Text { count.with_noun("submission", "submis
 
 pub fn feedback(submission: Submission, attached: Remarks) -> Text {
   // Each fragment gets the remarks on its shape, with its own place and code, and that's all.
-  claim result == copies(submission, attached, attached.marked(submission.fragments))
+  claim result == copies(submission, attached, with_remarks(submission.fragments, attached))
 
   name = replace_control_chars(submission.name)
-  spec marked = attached.marked(submission.fragments)
+  spec marked = with_remarks(submission.fragments, attached)
   var report = ""
-  for done, found in attached.occurrences_in(submission) {
+  for done, found in occurrences_in(submission, attached) {
     invariant report == copies(submission, attached, marked[..done])
 
     place = span_of(found)
