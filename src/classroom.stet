@@ -11,7 +11,16 @@ pub type Submission {
 } where fragments.size > 0
   claim any shown in 0..@fragments.size { shapes.are_fragments_of(@text, @fragments, shown) }
 
-pub fn Submission.shape(self) -> Shape { @fragments[0].shape }
+// The fragment that stands for the whole program, or with --for, for its answer.
+pub fn Submission.whole(self) -> Fragment { @fragments[syntax.root] }
+
+// Every word, string, list and quotation, in the order that they start.
+pub fn Submission.parts(self) -> [Fragment] {
+  // Other claims use these two, so this pins them down.
+  claim [@whole()] + result == @fragments
+
+  @fragments[syntax.root + 1..]
+}
 
 // `asked` has the names that the exercise asks for, or none if whole programs are compared.
 // `left_out` has the names of the files that couldn't be read, which a remark may still use.
@@ -126,8 +135,7 @@ pub fn Classroom.groups(self) -> List<List<Size>> {
   // A group has everyone with its shape, and nobody with another.
   claim every group in result {
     every index, submission in @submissions {
-      group.has(index)
-        == (submission.fragments[0].shape == @submissions[group[0]].fragments[0].shape)
+      group.has(index) == (submission.whole().shape == @submissions[group[0]].whole().shape)
     }
   }
 
@@ -135,7 +143,7 @@ pub fn Classroom.groups(self) -> List<List<Size>> {
   claim every group in result { is_rising(group) }
   claim every at in 1..result.size { result[at - 1].size >= result[at].size }
 
-  members = members_by_shape(@submissions.map(submission => submission.shape()))
+  members = members_by_shape(@submissions.map(submission => submission.whole().shape))
   members.values().sorted_by(group => -group.size)
 }
 

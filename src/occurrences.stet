@@ -27,7 +27,7 @@ pub fn occurrences_in(submission: Submission, attached: Remarks) -> List<Occurre
 
     if not attached.by_shape.has(fragment.shape) { continue }
 
-    // An answer comes first, even if it's shown further down than the next fragment.
+    // The whole comes first, though an answer may be shown further down than the next fragment.
     if fragment.start < start.offset { start = Position {} }
     start = start.moved_to(submission.text, fragment.start)
     end = start.moved_to(submission.text, fragment.end)

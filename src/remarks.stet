@@ -75,20 +75,20 @@ spec fn with_remark(earlier: [Text], remark: Str) -> [Text] {
 
 fn fragment_at(submission: Submission, place: Place) -> Fragment? {
   // It's the first fragment that starts there, and none only if none does.
-  spec items = submission.fragments[1..]
+  spec parts = submission.parts()
   claim if place is :whole_file {
-    result == submission.fragments[0]
+    result == submission.whole()
   } else {
-    match items.find_where(one => starts_at(submission.text, one, place)) {
-      some(index) => result == items[index]
+    match parts.find_where(one => starts_at(submission.text, one, place)) {
+      some(index) => result == parts[index]
       none => result is none
     }
   }
 
-  if place is :whole_file { return submission.fragments[0] }
+  if place is :whole_file { return submission.whole() }
 
   var start = Position {}
-  for fragment in submission.fragments[1..] {
+  for fragment in submission.parts() {
     start = start.moved_to(submission.text, fragment.start)
     if place == :line(start.line) or place == :exact(start.line, start.column) { return fragment }
   }

@@ -84,7 +84,7 @@ fn intern_resolved(edit shapes: ShapeTable, tree: Syntax, found: Scopes) -> List
     trees.keeps_shape(earlier, shapes.stored(), program.tree_at(index))
   }
 
-  fragments[0] = Fragment { ..fragments[first], shape }
+  fragments[syntax.root] = Fragment { ..fragments[first], shape }
   fragments
 }
 
