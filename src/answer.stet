@@ -1,6 +1,8 @@
 // Finds a submission's answer: the top-level definitions that the exercise asks for, and the
 // helpers that they use. Helpers become locals of the whole program, so nothing reads their names
 // again.
+import ./definitions { signature_of }
+import ./keywords { keyword_named }
 import ./scopes { Local, Role, Scopes }
 import ./syntax { Syntax }
 
@@ -16,15 +18,14 @@ pub fn resolve(tree: Syntax, asked: [Text]) -> Scopes {
   // definition.
   claim if succeeds { result.answer.is_empty() == asked.is_empty() }
   claim if succeeds and result.answer.first() is some(form) {
-    scopes.top_level_name(tree, form) is some(name) and tree.spelling(name) == asked[0].bytes
+    is_definition(tree, form) and tree.spelling(signature_of(tree, form).name) == asked[0].bytes
   }
 
   claim if succeeds and asked.is_empty() { result == scopes.resolve(tree) }
 
   if asked.is_empty() { return scopes.resolve(tree) }
 
-  // A helper named else would be taken to be used by each else clause.
-  found = scopes.resolve(tree, can_define_else: false)
+  found = scopes.resolve(tree, with_for: true)
   defined = top_level_definitions(tree)
 
   var wanted = List<Definition>()
@@ -43,19 +44,32 @@ pub fn resolve(tree: Syntax, asked: [Text]) -> Scopes {
 }
 
 fn top_level_definitions(tree: Syntax) -> Definitions {
-  claim every spelling, definition in result {
-    scopes.top_level_name(tree, definition.form) == definition.name
-      and tree.spelling(definition.name) == spelling
-  }
+  claim if succeeds { are_under_own_names(tree, result) }
 
   var defined = Definitions()
   tree.each_item(syntax.root, form => {
-    name = scopes.top_level_name(tree, form) else return
+    invariant are_under_own_names(tree, defined)
+
+    if not is_definition(tree, form) { return }
+    name = signature_of(tree, form).name
     edit first = defined.get_or_insert(tree.spelling(name), Definition { form, name })
     if first.form != form and first.repeat is none { first.repeat = name }
   })
 
   defined
+}
+
+spec fn are_under_own_names(tree: Syntax, defined: Definitions) -> Bool {
+  every spelling, definition in defined {
+    is_definition(tree, definition.form)
+      and signature_of(tree, definition.form).name == definition.name
+      and tree.spelling(definition.name) == spelling
+  }
+}
+
+// This is only for a top-level form, where no local can hide the keyword.
+fn is_definition(tree: Syntax, form: Int) -> Bool {
+  tree.item(form, 0) is some(head) and keyword_named(tree.spelling(head)) == :define
 }
 
 // Returns the wanted definitions, and then their helpers in the order that they're met.

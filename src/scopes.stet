@@ -1,5 +1,7 @@
 // Finds where each local variable is bound. After this pass a local is known only by its number,
 // and nothing reads its name again.
+import ./definitions { Level, signature_of }
+import ./keywords { Keyword, keyword_named }
 import ./syntax { Mistake, Syntax }
 
 pub type Role =
@@ -42,6 +44,7 @@ type Binding { local: Local, hidden: u32? }
 
 type Resolver {
   tree: read Syntax,
+  top_level: Level,
   roles: List<Role>,
   locals: List<Local> = [],
   local_by_name: Map<List<u8>, u32> = Map(),
@@ -49,11 +52,9 @@ type Resolver {
   steps: List<Step> = [],
 }
 
-pub fn resolve(tree: Syntax, can_define_else: Bool = true) -> Scopes {
-  // This comes first, since a call of a refused definition usually looks like a malformed form.
-  check_top_level_names(tree, can_define_else)
-
-  var resolver = Resolver { tree, roles: List.filled(tree.nodes.size, Role.as_written) }
+pub fn resolve(tree: Syntax, with_for: Bool = false) -> Scopes {
+  top_level: Level = if with_for { :top_level_with_for } else { :top_level }
+  var resolver = Resolver { tree, top_level, roles: List.filled(tree.nodes.size, Role.as_written) }
   resolver.steps.push(:enter_body(syntax.root + 1, syntax.root))
   while resolver.steps.pop() is some(step) {
     waiting = resolver.steps.size
@@ -69,40 +70,6 @@ pub fn resolve(tree: Syntax, can_define_else: Bool = true) -> Scopes {
   }
 
   Scopes { roles: take resolver.roles, locals: take resolver.locals }
-}
-
-// Only a local hides a keyword, so a call of a global with such a name would be misread.
-fn check_top_level_names(tree: Syntax, can_define_else: Bool) {
-  tree.each_item(syntax.root, form => {
-    name = top_level_name(tree, form) else return
-    spelling = tree.spelling(name)
-    if keyword_named(spelling) is not none { fail tree.error(:named_keyword, name) }
-    if spelling == "else".bytes and not can_define_else { fail tree.error(:named_else, name) }
-  })
-}
-
-// A foreign form is one of Scheme's that binds or quotes, and so would be misread as a call.
-type Keyword = quote | cond | case | lambda | define | let | let_star | letrec | do | foreign
-
-table keyword_named(name: [u8]) -> Keyword? {
-  "quote"               => :quote
-  "cond"                => :cond
-  "case"                => :case
-  "lambda" or "λ"       => :lambda
-  "define"              => :define
-  "let"                 => :let
-  "let*"                => :let_star
-  "letrec" or "letrec*" => :letrec
-  "do"                  => :do
-  "let-values"          => :foreign
-  "let*-values"         => :foreign
-  "define-values"       => :foreign
-  "case-lambda"         => :foreign
-  "define-syntax"       => :foreign
-  "let-syntax"          => :foreign
-  "letrec-syntax"       => :foreign
-  "quasiquote"          => :foreign
-  else                  => none
 }
 
 // A local hides a keyword as it does any global, or else renaming a variable to `cond` would change
@@ -198,33 +165,15 @@ fn Resolver.plan_lambda(edit self, form: Int) {
 // The body that a definition is in has already checked its name, and bound it.
 fn Resolver.plan_define(edit self, form: Int) {
   if @roles[form] is not :definition { fail @tree.error(:misplaced_define, form) }
-  name = defined_name(@tree, form)
-  if @tree.item(form, 1) != name {
-    @roles[name - 1] = :heading
-    return @plan_function(form, name + 1, :bad_define)
+  signature = signature_of(@tree, form)
+  if signature.heading is some(heading) {
+    @roles[heading] = :heading
+    return @plan_function(form, signature.name + 1, :bad_define)
   }
 
   value = @tree.item(form, 2) else fail @tree.error(:bad_define, form)
   if @tree.item(form, 3) is some(extra) { fail @tree.error(:bad_define, extra) }
   @steps.push(:scan(value, @tree.after(form)))
-}
-
-fn defined_name(tree: Syntax, form: Int) -> Int {
-  name = place_of_name(tree, form) else fail tree.error(:bad_define, form)
-  if tree.token(name) is not :name { fail tree.error(:bad_define, name) }
-  name
-}
-
-// Returns the name that a top-level form defines, without checking the rest of the form.
-pub fn top_level_name(tree: Syntax, form: Int) -> Int? {
-  if keyword_named(tree.spelling(try tree.item(form, 0))) != :define { return none }
-  name = try place_of_name(tree, form)
-  if tree.token(name) is :name { name } else { none }
-}
-
-fn place_of_name(tree: Syntax, definition: Int) -> Int? {
-  target = try tree.item(definition, 1)
-  tree.item(target, 0) else target
 }
 
 fn Resolver.plan_function(edit self, form: Int, first_parameter: Int, mistake: Mistake) {
@@ -308,23 +257,19 @@ fn Resolver.plan_do(edit self, form: Int) {
 // top level are global, and aren't bound.
 fn Resolver.enter_body(edit self, first: Int, form: Int) {
   tree = @tree
-  is_local = form != syntax.root
+  level: Level = if form == syntax.root { @top_level } else { :body }
 
-  // A local that's named `define` is looked for first, since its calls look like definitions.
+  // Every name is checked first, since a call of a forbidden one usually looks malformed.
   tree.each_item(form, item => {
     if item < first or @keyword_of(item) != :define { return }
     @roles[item] = :definition
-    if is_local
-        and place_of_name(tree, item) is some(name)
-        and tree.spelling(name) == "define".bytes {
-      fail tree.error(:named_define, name)
-    }
+    definitions.check_name(tree, item, level)
   })
 
   tree.each_item(form, item => {
     if @roles[item] is not :definition { return }
-    name = defined_name(tree, item)
-    if is_local { @bind(name, form, first) }
+    name = signature_of(tree, item).name
+    if level is :body { @bind(name, form, first) }
   })
 
   @steps.push(:scan(first, tree.after(form)))
