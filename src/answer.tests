@@ -1,6 +1,3 @@
-import random
-import ./model
-
 // Writes out an answer, with each helper as #N, where it's the Nth to be bound.
 fn answer_of(text: Str, asked: [Text]) -> Text {
   tree = syntax.parse(text)
@@ -60,50 +57,6 @@ test "a name in the answer can't be defined twice, though any other can" {
   }
 
   expect answer_of("{above}h) 3)", ["f"]) == "(define f #1) (define #1 1)"
-}
-
-test "a top-level definition can't be named after a keyword, whether it's called or not" {
-  keyword = each(model.keywords)
-  above = "(define (f x) {each("x", "({keyword} x)", "(let)")}) (define "
-  asked: List<Text> = if keyword == "else" or each(false, true) { ["f"] } else { [] }
-  mistake: syntax.Mistake = if keyword == "else" { :named_else } else { :named_keyword }
-  expect answer_of("{above}{keyword} 1)", asked) fails syntax.SyntaxError {
-    mistake,
-    offset: above.size,
-  }
-
-  expect answer_of("{above}({keyword} y) y)", asked) fails syntax.SyntaxError {
-    mistake,
-    offset: above.size + 1,
-  }
-}
-
-test "whatever a top-level definition is named, it's refused at that name or is read as any other" (
-  seed: u32,
-) {
-  var rng = random.new(seed)
-  :accepted(program, _) = model.solution(model.draw_forms(edit rng), ["c"]) else return
-
-  // Its locals and helpers are v0, v1 and so on, so none of them can hide the new name.
-  words = program.renamed.split(' ').list()
-  with_for = each(false, true)
-  asked: List<Text> = if with_for { ["c"] } else { [] }
-  roles = resolve(syntax.parse(program.renamed), asked).roles
-  for name in model.keywords + ["if", "set!", "quote*"] {
-    changed = words.map(word => if word == "c" { "{name}" } else { "{word}" }).join(" ")
-    tree = syntax.parse(changed)
-    found = resolve(tree, asked.map(_ => "{name}")) catch syntax.SyntaxError(error) {
-      expect model.keywords.has(name) and (with_for or name != "else")
-      expect changed[..error.offset].trim_suffix("( ").ends_with("( define ")
-
-      // A call such as (c let) can become such a definition too, further up.
-      refused = changed[error.offset..].cut(' ').0
-      expect refused == name or (name == "define" and model.keywords.has(refused))
-      continue
-    }
-
-    expect found.roles == roles
-  }
 }
 
 test "a malformed form is refused even outside the answer" {

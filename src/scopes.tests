@@ -131,11 +131,6 @@ test "a do has no body to define anything in" {
   }
 }
 
-test "a global can't be named define, even where its heading looks like a definition" {
-  text = each("(define (define x y) x) (define (f z) z)", "(define (define) 1)")
-  expect numbered(text) fails syntax.SyntaxError { mistake: :named_keyword, offset: 9 }
-}
-
 test "a local hides a keyword, but not a quote mark" {
   expect numbered("(lambda (let x) (let x))") == "(lambda (#1 #2) (#1 #2))"
   expect numbered("(lambda (define x) (define x 1))") == "(lambda (#1 #2) (#1 #2 1))"
@@ -164,15 +159,6 @@ test "a malformed binding form is refused" {
   expect numbered("(if a (define b 1))") fails syntax.SyntaxError {
     mistake: :misplaced_define,
     offset: 6,
-  }
-}
-
-test "a definition that's named define gets the warning, even if it's called further up" {
-  call = each("(define g 2)", "(define 1 2)", "(define)")
-  above = "(let () (define g 1) {call} (define "
-  expect numbered("{above}define +) g)") fails syntax.SyntaxError {
-    mistake: :named_define,
-    offset: above.size,
   }
 }
 

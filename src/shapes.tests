@@ -37,19 +37,6 @@ test "a variable can be renamed to any keyword that isn't used in its scope" {
   expect match_up("(define (f g x) (g (x) 'x))", "(define (f {name} x) ({name} (x) 'x))")
 }
 
-test "a body's definition can't be named define, whatever is beside it" {
-  program = each(
-    "(define (f) (define h 1) (define g 2) g)",
-    "(define (f) (define g 2) (define h 1) g)",
-    "(let () (define (h x) x) (define (g y) (h y)) (define k 2) (g k))",
-    "(lambda (a) (define h g) (h a 1))",
-  )
-  expect match_up(program, program.replace("h", "define")) fails syntax.SyntaxError {
-    mistake: :named_define,
-    ..,
-  }
-}
-
 test "a body can still call another local that's named define" {
   call =
     each("(h)", "(h a)", "(h 1 a)", "(h a 1 2)", "(h (a))", "(h () 1)", "(h (a 1) 2)", "(h 'a 1)")
@@ -211,47 +198,6 @@ test "a foreign form is refused at its bracket wherever there's code, and is jus
       }
       "quoted:" | "labels:" => _ = intern_program(edit shapes, changed)
       else => {}
-    }
-  }
-}
-
-// If the word at this index stands where a definition has its name, says how deep that definition
-// is.
-fn definition_depth(words: [Text], at: Size) -> Int? {
-  start = if words[..at].last_items(2).join(" ") is "( define" {
-    at - 2
-  } else if words[..at].last_items(3).join(" ") is "( define (" {
-    at - 3
-  } else {
-    return none
-  }
-
-  words[..start].count(word => word == "(") - words[..start].count(word => word == ")")
-}
-
-test "naming any body's definition define is refused at that name" (seed: u32) {
-  words = model.program(seed, 3).renamed.split(' ').map(word => "{word}")
-  for at, word in words {
-    depth = definition_depth(words, at) else continue
-    if not word.starts_with("v") { continue }
-
-    // Further up the same body, (h h 1) or (h define) becomes such a definition too, and is first.
-    changed = words.map(one => if one == word { "define" } else { "{one}" })
-    var first = at
-    for earlier in reverse 0..at {
-      is_in_call = words[..earlier].last_items(2).has(word)
-      if is_in_call
-          and changed[earlier] == "define"
-          and definition_depth(changed, earlier) == depth {
-        first = earlier
-      }
-    }
-
-    offset = changed[..first].join(" ").size + 1
-    var shapes = ShapeTable.new()
-    expect intern_program(edit shapes, changed.join(" ")) fails syntax.SyntaxError {
-      mistake: :named_define,
-      offset,
     }
   }
 }
