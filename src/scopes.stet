@@ -35,20 +35,21 @@ pub data Scopes { roles: List<Role>, locals: List<Local>, answer: List<u32> = []
 // What a recursive walk would keep on the call stack. Every number is a node's index.
 type Step =
   | scan(from: Int, to: Int)
-  | bind(name: Int, form: Int, group_start: Int)  // The names in one group have to differ.
+  | bind(name: Int, form: Int, group_start: Int)
   | enter_body(first: Int, form: Int)
   | leave(form: Int)
 
 // A local that's in scope, and the one of the same name that it hides.
-type Binding { local: Local, hidden: u32? }
+type InScope { local: Local, hidden: u32? }
 
+// `in_scope` is a stack, with the innermost local last.
 type Resolver {
   tree: read Syntax,
   top_level: Level,
   roles: List<Role>,
   locals: List<Local> = [],
   local_by_name: Map<List<u8>, u32> = Map(),
-  bindings: List<Binding> = [],
+  in_scope: List<InScope> = [],
   steps: List<Step> = [],
 }
 
@@ -83,7 +84,8 @@ fn Resolver.keyword_of(self, form: Int) -> Keyword? {
 }
 
 // Resolves a run of expressions. Calls bind nothing, so it goes straight through their nodes, and
-// stops only at a form that does.
+// stops only at a form that does. Each plan_ function refuses its form if that's malformed, and
+// otherwise gives its parts their roles and pushes the steps for any code in it.
 fn Resolver.scan(edit self, from: Int, to: Int) {
   for index in from..to {
     if @tree.token(index) is :name and @local_by_name.get(@tree.spelling(index)) is some(local) {
@@ -91,7 +93,7 @@ fn Resolver.scan(edit self, from: Int, to: Int) {
     }
 
     match @keyword_of(index) else continue {
-      :quote => @mark_quoted(index)
+      :quote => @plan_quote(index)
       :cond => @plan_cond(index)
       :case => @plan_case(index)
       :lambda => @plan_lambda(index)
@@ -108,7 +110,7 @@ fn Resolver.scan(edit self, from: Int, to: Int) {
   }
 }
 
-fn Resolver.mark_quoted(edit self, form: Int) {
+fn Resolver.plan_quote(edit self, form: Int) {
   if not has_two_items(@tree, form) { fail @tree.error(:bad_quote, form) }
   @roles[form + 2..@tree.after(form)].fill(:quoted)
 }
@@ -202,14 +204,18 @@ fn Resolver.plan_let(edit self, form: Int, timing: Timing) {
   tree.each_item(pairs, pair => {
     @roles[pair] = :binding
     @steps.push(:scan(pair + 2, tree.after(pair)))
+
+    // In a let*, each name is a group by itself, so it may repeat an earlier one.
     if timing is :after_its_value { @steps.push(:bind(pair + 1, form, pair)) }
   })
 
+  // A named let's own name is before the group of its pairs, so one of those may repeat it.
   if is_named { @steps.push(:bind(second, form, second)) }
   if timing is :after_all_values { @plan_names(pairs, form) }
   @steps.push(:enter_body(body, form))
 }
 
+// Binds the names of all the pairs as one group.
 fn Resolver.plan_names(edit self, pairs: Int, form: Int) {
   @tree.each_item(pairs, pair => @steps.push(:bind(pair + 1, form, pairs)))
 }
@@ -276,6 +282,9 @@ fn Resolver.enter_body(edit self, first: Int, form: Int) {
   @steps.push(:leave(form))
 }
 
+// Brings a local into scope until the end of `form`. The names that a form binds from the node
+// `group_start` on are a group, and have to differ. One that it bound before that node is just
+// hidden, as an outer form's would be.
 fn Resolver.bind(edit self, name: Int, form: Int, group_start: Int) {
   hidden: u32? = @local_by_name.get(@tree.spelling(name))
   if hidden is some(other)
@@ -289,17 +298,17 @@ fn Resolver.bind(edit self, name: Int, form: Int, group_start: Int) {
   @locals.push(local)
   @roles[name] = :binder(number)
   @local_by_name[@tree.spelling(name)] = number
-  @bindings.push(Binding { local, hidden })
+  @in_scope.push(InScope { local, hidden })
 }
 
 fn Resolver.leave(edit self, form: Int) {
-  while @bindings.last() is some(binding) and binding.local.form == form {
-    name = @tree.spelling(binding.local.binder)
-    match binding.hidden {
+  while @in_scope.last() is some(innermost) and innermost.local.form == form {
+    name = @tree.spelling(innermost.local.binder)
+    match innermost.hidden {
       some(hidden) => @local_by_name[name] = hidden
       none => _ = @local_by_name.swap_remove(name)
     }
 
-    _ = @bindings.pop()
+    _ = @in_scope.pop()
   }
 }
