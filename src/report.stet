@@ -1,10 +1,9 @@
-// What the command prints. Students choose their files' names and contents, so neither reaches the
-// terminal with its control characters.
-import printf { replace_control_chars }
+// What the command prints. Each name, piece of code and remark goes through `printable`.
 import ./answer { NotDefined }
 import ./classroom { Classroom, Submission }
 import ./occurrences { Occurrence, occurrences_in, with_remarks }
 import ./position { Position, columns, line_at, line_start }
+import ./printable { printable }
 import ./remarks { Remarks }
 import ./shapes { Fragment }
 import ./syntax { SyntaxError }
@@ -46,7 +45,7 @@ fn totals(submissions: Int, groups: Int) -> Text {
 fn heading(number: Int, members: Int) -> Text { "\nGroup {number}: {count_submissions(members)}\n" }
 
 fn member_line(class: Classroom, member: Size) -> Text {
-  "  {replace_control_chars(class.submissions[member].name)}\n"
+  "  {printable(class.submissions[member].name, :name)}\n"
 }
 
 fn count_submissions(count: Int) -> Text { count.with_noun("submission", "submissions") }
@@ -55,7 +54,7 @@ pub fn feedback(submission: Submission, attached: Remarks) -> Text {
   // Each fragment gets the remarks on its shape, with its own place and code, and that's all.
   claim result == copies(submission, attached, with_remarks(submission.fragments, attached))
 
-  name = replace_control_chars(submission.name)
+  name = printable(submission.name, :name)
   spec marked = with_remarks(submission.fragments, attached)
   var report = ""
   for done, found in occurrences_in(submission, attached) {
@@ -70,7 +69,7 @@ pub fn feedback(submission: Submission, attached: Remarks) -> Text {
       invariant report
         == before + remarks[..at].flat_map(one => copy_of(submission, marked[done], one))
 
-      report.add("{name}:{place}: {printable_remark(remark)}\n    {code}\n")
+      report.add("{name}:{place}: {printable(remark, :remark)}\n    {code}\n")
     }
   }
 
@@ -90,11 +89,11 @@ spec fn copies(submission: Submission, attached: Remarks, fragments: [Fragment])
 
 spec fn copy_of(submission: Submission, fragment: Fragment, remark: Str) -> [u8] {
   code = submission.text.slice(fragment.start, fragment.end) else return []
-  replace_control_chars(submission.name).bytes
+  printable(submission.name, :name).bytes
     + ":"
     + span_in(submission.text, fragment)
     + ": "
-    + printable_remark(remark)
+    + printable(remark, :remark)
     + "\n    "
     + excerpt(code)
     + "\n"
@@ -117,31 +116,14 @@ spec fn span_in(text: [u8], fragment: Fragment) -> [u8] {
 // Returns the fragment's first line, in the student's own words.
 fn excerpt(fragment: [u8]) -> Text {
   (first_line, rest) = fragment.cut_in(syntax.line_ends)
-  printable(first_line.trim_end().utf8_lossy()) + if rest is none { "" } else { " ..." }
-}
-
-fn printable(text: Str) -> Text { replace_control_chars(text.replace("\t", " ")) }
-
-// A remark keeps its direction marks, which Hebrew and Arabic text has around pieces of code.
-fn printable_remark(words: Str) -> Text {
-  var printed = ""
-  for character in words.chars {
-    printed.push_char(match character {
-      '\u{61c}' | '\u{200e}' | '\u{200f}' => character
-      '\u{202a}'..='\u{202e}' | '\u{2066}'..='\u{2069}' => character
-      '\t' => ' '
-      else => if character.is_unsafe_to_print() { '\u{fffd}' } else { character }
-    })
-  }
-
-  printed
+  printable(first_line.trim_end().utf8_lossy(), :code) + if rest is none { "" } else { " ..." }
 }
 
 pub fn syntax_error(name: Str, text: [u8], error: SyntaxError) -> Text {
   place = Position {}.moved_to(text, error.offset)
-  "{replace_control_chars(name)}:{place.line}:{place.column}: {error.mistake.message}"
+  "{printable(name, :name)}:{place.line}:{place.column}: {error.mistake.message}"
 }
 
 pub fn not_defined(name: Str, error: NotDefined) -> Text {
-  replace_control_chars("{name}: there's no top-level definition of {error.name}")
+  "{printable(name, :name)}: there's no top-level definition of {printable(error.name, :name)}"
 }
