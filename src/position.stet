@@ -1,7 +1,8 @@
 // Lines and columns in a student's text, as an editor counts them. Both start at 1, and a column
 // counts characters, not bytes. A byte-order mark takes no column.
 
-pub const byte_order_mark = "\u{feff}"
+pub const byte_order_mark = '\u{feff}'
+pub const byte_order_mark_text = "{byte_order_mark}"
 
 // `offset` counts the bytes before this place.
 pub data Position { offset: Size = 0, line: Int = 1, column: Int = 1 }
@@ -21,7 +22,7 @@ pub fn Position.moved_to(self, text: [u8], offset: Size) -> Position {
       column = 1
     } else if byte < 0x80 {
       column += 1  // The next case would count ASCII too, but more slowly.
-    } else if starts_character(byte) and not text[at..].starts_with(byte_order_mark) {
+    } else if starts_character(byte) and not text[at..].starts_with(byte_order_mark_text) {
       column += 1
     }
   }

@@ -1,5 +1,5 @@
 // Reads the text of a remarks file, without looking at any submission.
-import ./position { byte_order_mark }
+import ./position { byte_order_mark_text }
 
 pub type Line = skipped | malformed | remark(file: Str, place: Place, words: Str)
 pub type Place = whole_file | line(Int) | exact(line: Int, column: Int)
@@ -38,7 +38,7 @@ fn without_leading_marks(line: Str) -> Str {
   claim result.bytes == past_marks(line.bytes)
 
   var rest = line
-  while rest.strip_prefix(byte_order_mark) is some(shorter) {
+  while rest.strip_prefix(byte_order_mark_text) is some(shorter) {
     invariant past_marks(rest.bytes) == past_marks(line.bytes)
 
     rest = shorter

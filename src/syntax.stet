@@ -1,6 +1,7 @@
 // Reads a program's text into one flat list of nodes, in the order that they begin. Nothing here or
 // in the later passes is recursive, so brackets can nest to any depth.
 import ./notation { Span, code_end, item_end, list_end, next_code, spans_from, token_end }
+import ./position { byte_order_mark }
 
 part proofs/syntax
 
@@ -272,7 +273,7 @@ inline fn blank_size(text: [u8], at: Size) -> Size {
   }
 
   (character, size) = text.decode_char(at) else return 0
-  if character.is_space() or character == '\u{feff}' { size } else { 0 }
+  if character.is_space() or character == byte_order_mark { size } else { 0 }
 }
 
 inline fn end_of_word(text: [u8], start: Size) -> Size {
