@@ -1,5 +1,6 @@
 // Makes other people's text safe for a terminal. Students choose their files' names and contents,
 // so no control character or direction mark in those is printed as it is.
+import printf { replace_control_chars }
 
 // A definition's name is printed as a file's is.
 pub type Source = name | code | remark
@@ -7,6 +8,9 @@ pub type Source = name | code | remark
 const plain_ascii = ascii_set_where(byte => byte is ' '..='~')
 
 pub fn printable(text: Str, source: Source) -> Text {
+  // Only code and remarks have exceptions to the library's rule.
+  if source is :name { return replace_control_chars(text) }
+
   // Most text is all plain ASCII, which is quicker to copy in one piece.
   plain_size = text.skip(0, plain_ascii)
   var printed: Text = text[..plain_size]
@@ -18,14 +22,12 @@ pub fn printable(text: Str, source: Source) -> Text {
   printed
 }
 
-// What's printed for a character that could be unsafe.
+// What's printed in code or a remark for a character that could be unsafe.
 fn stand_in(character: Char, source: Source) -> Char {
-  match source {
-    :code | :remark if character == '\t' => ' '
-    // Hebrew and Arabic text has these around pieces of code.
-    :remark if is_direction_mark(character) => character
-    else => '\u{fffd}'
-  }
+  if character == '\t' { return ' ' }
+
+  // A remark in Hebrew or Arabic has these around pieces of code.
+  if source is :remark and is_direction_mark(character) { character } else { '\u{fffd}' }
 }
 
 fn is_direction_mark(character: Char) -> Bool {

@@ -1,4 +1,5 @@
 // What the command prints. Each name, piece of code and remark goes through `printable`.
+import printf
 import ./answer { NotDefined }
 import ./classroom { Classroom, Submission }
 import ./occurrences { Occurrence, occurrences_in, with_remarks }
@@ -89,7 +90,7 @@ spec fn copies(submission: Submission, attached: Remarks, fragments: [Fragment])
 
 spec fn copy_of(submission: Submission, fragment: Fragment, remark: Str) -> [u8] {
   code = submission.text.slice(fragment.start, fragment.end) else return []
-  printable(submission.name, :name).bytes
+  printf.replace_control_chars(submission.name).bytes
     + ":"
     + span_in(submission.text, fragment)
     + ": "
