@@ -1,18 +1,20 @@
+import ./respelling { Change, respelled }
+
 // Writes out an answer, with each helper as #N, where it's the Nth to be bound.
 fn answer_of(text: Str, asked: [Text]) -> Text {
   tree = syntax.parse(text)
   found = resolve(tree, asked)
   var definitions = List<Text>()
   for form in found.answer {
-    var rewritten = "", copied = tree.nodes[form].start
+    var changes = List<Change>()
     for index in Int(form)..tree.after(form) {
       :binder(local) | :variable(local) = found.roles[index] else continue
       if found.locals[local].form != syntax.root { continue }
-      rewritten.add("{text[copied..tree.nodes[index].start]}#{local + 1}")
-      copied = tree.nodes[index].end
+      changes.push(Change { node: tree.nodes[index], spelling: "#{local + 1}" })
     }
 
-    definitions.push(rewritten + text[copied..tree.nodes[form].end])
+    node = tree.nodes[form]
+    definitions.push(respelled(text[..node.end], changes)[node.start..])
   }
 
   definitions.join(" ")

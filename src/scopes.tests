@@ -1,10 +1,11 @@
 import ./model
+import ./respelling { Change, respelled }
 
 // Rewrites a program with each local as #N, where its binder is the Nth in the text.
 fn numbered(text: Str) -> Text {
   tree = syntax.parse(text)
   Scopes { roles, locals, .. } = resolve(tree)
-  var rewritten = "", copied = 0
+  var changes = List<Change>()
   for index, node in tree.nodes {
     binder: Int = match roles[index] {
       :binder(_) => index
@@ -12,13 +13,11 @@ fn numbered(text: Str) -> Text {
       else => continue
     }
 
-    rewritten.add(
-      "{text[copied..node.start]}#{roles[..binder + 1].count(role => role is :binder(_))}"
-    )
-    copied = node.end
+    number = roles[..binder + 1].count(role => role is :binder(_))
+    changes.push(Change { node, spelling: "#{number}" })
   }
 
-  rewritten + text[copied..]
+  respelled(text, changes)
 }
 
 test "the nearest binder wins, and only until its form ends" {

@@ -1,5 +1,6 @@
 import random
 import ./model
+import ./respelling { Change, respelled }
 
 // Says whether a fragment of one program has the shape of a fragment of another. Each program is
 // written as BEFORE«FRAGMENT»AFTER, or with no marks to mean all of it.
@@ -223,29 +224,22 @@ fn with_slips(text: Str, slips: Slips) -> Text {
     }
   }
 
-  respelled(text, words, written)
+  // The spaces keep a changed word from running into its neighbors.
+  respelled(text, List.filled_by(words.size, at => Change {
+    node: words[at],
+    spelling: " {written[at]} ",
+  }))
 }
 
 fn with_fresh_names(text: Str) -> Text {
   tree = syntax.parse(text)
-  var words = List<syntax.Node>(), names = List<Text>()
+  var changes = List<Change>()
   for index, role in scopes.resolve(tree).roles {
     :binder(local) | :variable(local) = role else continue
-    words.push(tree.nodes[index])
-    names.push("fresh{local}")
+    changes.push(Change { node: tree.nodes[index], spelling: " fresh{local} " })
   }
 
-  respelled(text, words, names)
-}
-
-fn respelled(text: Str, words: [syntax.Node], spellings: [Text]) -> Text {
-  var rewritten = "", copied = 0
-  for at, word in words {
-    rewritten.add("{text[copied..word.start]} {spellings[at]} ")
-    copied = word.end
-  }
-
-  rewritten + text[copied..]
+  respelled(text, changes)
 }
 
 test "a program with a student's slips is refused, or else keeps its shape when it's renamed" (
@@ -262,8 +256,9 @@ test "a program with a student's slips is refused, or else keeps its shape when 
   expect intern_program(edit shapes, with_fresh_names(text))[0].shape == fragments[0].shape
 }
 
-// Returns the answer's shape, and then those of the fragments in it, in no order of the text's.
-fn answer_shapes(edit shapes: ShapeTable, text: Str, asked: [Text]) -> List<u32> {
+// Returns the shape of the whole program, or of its answer if any names are asked for, and then
+// those of the fragments in that, in no order of the text's.
+fn counted_shapes(edit shapes: ShapeTable, text: Str, asked: [Text] = []) -> List<u32> {
   fragments = intern_program(edit shapes, text, asked)
   inside =
     fragments[1..].filter(one => shapes.kind_of(one.shape) is not :ignored_atom | :ignored_list)
@@ -288,19 +283,19 @@ test "renaming helpers, reordering and adding unused code change no shape in an 
 
   rng.shuffle(edit forms)
   :accepted(changed, _) = model.solution(forms, asked) else panic("its answer is the same")
-  expected = answer_shapes(edit shapes, original.text, asked)
-  expect answer_shapes(edit shapes, changed.renamed, asked) == expected
+  expected = counted_shapes(edit shapes, original.text, asked)
+  expect counted_shapes(edit shapes, changed.renamed, asked) == expected
 }
 
 test "moving numbers changes no shape in a program, or in an answer" (seed: u32) {
   var rng = random.new(seed), shapes = ShapeTable.new()
   whole = model.program(seed, 4)
-  expect answer_shapes(edit shapes, whole.moved, []) == answer_shapes(edit shapes, whole.text, [])
+  expect counted_shapes(edit shapes, whole.moved) == counted_shapes(edit shapes, whole.text)
 
   asked = rng.sample(model.globals, 1 + rng.below(2))
   :accepted(solution, _) = model.solution(model.draw_forms(edit rng), asked) else return
-  expected = answer_shapes(edit shapes, solution.text, asked)
-  expect answer_shapes(edit shapes, solution.moved, asked) == expected
+  expected = counted_shapes(edit shapes, solution.text, asked)
+  expect counted_shapes(edit shapes, solution.moved, asked) == expected
 }
 
 // Many of these have definitions of the same shapes, so only the answer's own key tells them apart.
