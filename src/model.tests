@@ -10,6 +10,24 @@ pub data Part { meaning: Text, span: Text }
 // on either side have changed sides. The first of `parts` is the whole program.
 pub data Program { text: Text, renamed: Text, moved: Text, parts: List<Part> }
 
+pub fn Program.whole(self) -> Part { @parts[0] }
+
+// Any number picks a place where a part starts. Returns the part that a remark there is about,
+// which is the first, since a quotation and its quote mark start at one place.
+pub fn Program.pick_part(self, choice: Int) -> Part {
+  inner = @parts[1..]
+  start = inner[choice % inner.size].start()
+  inner.first_where(part => part.start() == start) else panic("the picked one starts there")
+}
+
+// Returns its LINE:COLUMN.
+pub fn Part.start(self) -> Text { @span.cut('-').0 }
+
+// Says whether it's just the name of a local or a helper.
+pub fn Part.is_lone_name(self) -> Bool { @meaning is "outer0 " | "binds:outer0 " }
+
+pub fn Part.is_outside_answer(self) -> Bool { @meaning == outside }
+
 // With so few names, they often hide each other, and are often global too.
 const names: List<Text> = ["a", "b", "μ"]
 
@@ -83,7 +101,7 @@ pub fn program(seed: Int, depth: Int, is_mirrored: Bool = false) -> Program {
 type Extent { first: Int, last: Int }
 
 // The meaning of each part that isn't in the answer.
-pub const outside = "outside"
+const outside = "outside"
 
 // Only the words in `counted` mean anything. The whole is shown at the first of those.
 fn Writer.finish(edit self, whole: Str, counted: [Extent]) -> Program {
@@ -591,7 +609,7 @@ fn Writer.meaning(self, first: Int, last: Int) -> Text {
 test "many programs begin with a top-level definition, and many have several forms" {
   programs = List.filled_by(100, seed => program(seed, 2))
   expect programs.count(one => one.renamed.starts_with("( define ")) > 40
-  expect programs.count(one => one.parts[0].span != one.parts[1].span) > 40
+  expect programs.count(one => one.whole().span != one.parts[1].span) > 40
 }
 
 test "many programs have a number that has changed sides" {

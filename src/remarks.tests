@@ -87,14 +87,9 @@ test "a remark is copied to just the places that the model gives" (seed: u32, ch
   var class = Classroom.new()
   for student, program in programs { class.add("s{student}", program.text) }
 
-  parts = programs[0].parts[1..]
-  start = parts[Int(choice) % parts.size].span.cut('-').0
-  line = "s0:{start}: why?"
-
-  // A quotation and its quote mark start at one place, which stands for the quotation.
-  chosen =
-    parts.first_where(part => part.span.starts_with("{start}-")) else panic("it starts there")
-  if chosen.meaning is "outer0 " | "binds:outer0 " {
+  chosen = programs[0].pick_part(choice)
+  line = "s0:{chosen.start()}: why?"
+  if chosen.is_lone_name() {
     expect copies(class, line) fails Problem.lone_variable
     return
   }

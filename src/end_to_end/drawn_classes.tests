@@ -47,7 +47,7 @@ fn expect_warnings(result: CommandResult, warnings: [Warning]) {
 fn expect_groups(class: DrawnClass) {
   var by_meaning = Map<Text, List<Text>>()
   for name, program in class.accepted {
-    by_meaning.get_or_insert(program.parts[0].meaning, []).push(name)
+    by_meaning.get_or_insert(program.whole().meaning, []).push(name)
   }
 
   // The program sorts them, so this finds their order another way.
@@ -134,22 +134,21 @@ test "with --for, remarks reach just the places that the model gives, in order" 
   var class = class_of_answers(edit rng)
   var remarks = "", by_meaning = Map<Text, List<Text>>()
   for number, name in class.accepted.keys().flat_map(name => [name, name, name]) {
-    parts = class.accepted[name].parts
-    start = parts[1 + rng.below(parts.size - 1)].span.cut('-').0
+    program = class.accepted[name]
     is_whole = rng.chance(0.15)
-    remarks.add(if is_whole { "{name}: R{number}\n" } else { "{name}:{start}: R{number}\n" })
+    chosen = if is_whole { program.whole() } else { program.pick_part(rng.below(1 << 30)) }
+    location = if is_whole { "{name}" } else { "{name}:{chosen.start()}" }
+    remarks.add("{location}: R{number}\n")
 
-    there = parts[1..].filter(part => part.span.starts_with("{start}-"))
-    meaning = if is_whole { parts[0].meaning } else { there[0].meaning }
     line = "r.txt:{number + 1}"
-    if meaning == model.outside {
+    if chosen.is_outside_answer() {
       class.warnings.push(Warning { start: "{line}: that's outside the answer" })
-    } else if meaning is "outer0 " | "binds:outer0 " {
+    } else if chosen.is_lone_name() {
       class.warnings.push(Warning {
         start: "{line}: that's a local variable by itself, or a helper's name",
       })
     } else {
-      by_meaning.get_or_insert(meaning, []).push("R{number}")
+      by_meaning.get_or_insert(chosen.meaning, []).push("R{number}")
     }
   }
 
