@@ -23,3 +23,40 @@ expect_exit() {
 expect_text() {
   grep -qF -- "$2" "$1" || fail "expected '$2' in $1, but got: $(start_of "$1")"
 }
+
+# expect_line FILE LINE
+expect_line() {
+  grep -qxF -- "$2" "$1" || fail "expected the line '$2' in $1, but got: $(start_of "$1")"
+}
+
+# expect_match FILE PATTERN
+expect_match() {
+  grep -q -- "$2" "$1" || fail "expected a line like '$2' in $1, but got: $(start_of "$1")"
+}
+
+# expect_count FILE PATTERN COUNT
+expect_count() {
+  count=$(grep -c -- "$2" "$1" || true)
+  [ "$count" = "$3" ] || fail "expected $3 lines like '$2' in $1, but got $count"
+}
+
+# expect_same FILE EXPECTED_FILE
+expect_same() {
+  cmp -- "$1" "$2" || fail "expected $1 to be: $(start_of "$2")" "but got: $(start_of "$1")"
+}
+
+# expect_odd_one_out FILE FILE ODD_FILE [OPTION]... groups them, and only the first two may match.
+expect_odd_one_out() {
+  cat > expected <<END
+3 submissions in 2 groups
+
+Group 1: 2 submissions
+  $1
+  $2
+
+Group 2: 1 submission
+  $3
+END
+  expect_exit 0 "$PROGRAM" groups "$@"
+  expect_same out expected
+}
